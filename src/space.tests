@@ -1,0 +1,19 @@
+test "a row picks one value at each position" {
+  space = Space<Text>.new([["oak", "ash"], ["red"], ["s", "m", "l"]])
+  expect space.sizes == [2, 1, 3]
+  expect space.candidate([1, 0, 2]) == ["ash", "red", "l"]
+}
+
+test "a value that's listed twice counts once" (first: u8, rest: List<u8>) {
+  listed = [first] + rest
+  space = Space<u8>.new([listed])
+  expect space.values == [Set.of(listed).keys()]
+}
+
+test "a position with nothing to choose from is refused" {
+  expect Space<Int>.new([[1], []]) fails :no_values(1)
+}
+
+test "NaN is refused as a value" {
+  expect Space<F64>.new([[0.5], [1.0, 0.0 / 0.0]]) fails :not_a_number(1)
+}
