@@ -1,9 +1,5 @@
-// The candidates that a search may try.
-//
-// The search works on rows. A row holds, for each position, the index of one of the values that are
-// allowed there, so only this module ever sees the caller's type of value.
-
-pub type Row = List<Int>
+// The candidates that a search may try. The search works on rows of indexes, and this module turns
+// those into the caller's values.
 
 pub type InvalidChoices = no_values(Int) | not_a_number(Int)
 
