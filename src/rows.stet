@@ -51,3 +51,9 @@ pub fn pack(row: [Int], sizes: [Int]) -> List<Int> {
   words.push(word)
   words
 }
+
+pub fn shuffled_indexes(size: Int, edit rng: Rng) -> List<Int> {
+  var indexes = List.filled_by(size, index => index)
+  rng.shuffle(edit indexes)
+  indexes
+}
