@@ -1,6 +1,7 @@
 // The ways in which a search changes a row. None of them leaves it with a worse score.
 import random { Rng }
 import ./ledger { Ledger, ScoreIsNan, Scored }
+import ./level { Level }
 import ./rows { Row }
 
 // Tries every other value at each position, one position at a time and in a random order. This is
@@ -21,6 +22,33 @@ pub fn climb<Value: Owned + Equal + Copy, Score: Owned + Ordered + Copy, E>(
       keep_unless_worse(edit current, trial, edit ledger, score)
     }
   }
+}
+
+// Tries to copy each of a level's groups from one of its members.
+pub fn mix<Value: Owned + Equal + Copy, Score: Owned + Ordered + Copy, E>(
+  edit current: Scored<Score>,
+  level: Level,
+  edit ledger: Ledger<Value, Score>,
+  edit rng: Rng,
+  score: fn([Value]) -> Score fails E,
+) fails E | ScoreIsNan {
+  for group in level.groups {
+    if ledger.is_closed() { return }
+    donor = level.donor(current.row, group, edit rng) else continue
+    copy_group(edit current, donor, group, edit ledger, score)
+  }
+}
+
+fn copy_group<Value: Owned + Equal + Copy, Score: Owned + Ordered + Copy, E>(
+  edit current: Scored<Score>,
+  donor: [Int],
+  group: [Int],
+  edit ledger: Ledger<Value, Score>,
+  score: fn([Value]) -> Score fails E,
+) fails E | ScoreIsNan {
+  var trial = copy current.row
+  for position in group { trial[position] = donor[position] }
+  keep_unless_worse(edit current, trial, edit ledger, score)
 }
 
 // A tie is kept, so that a row can drift across a plateau.

@@ -21,3 +21,30 @@ test "a climb can't find what only helps in combination" (seed: u8) {
   climb(edit current, edit ledger, edit rng, c => if c.sum() == 8 { 9 } else { -c.sum() })
   expect current == Scored { row: [0, 0, 0, 0], score: 0 }
 }
+
+test "a group is copied whole, and kept unless the score gets worse" {
+  (goal, found, is_kept) = each(
+    (Goal.highest, 6, true),
+    (Goal.highest, 5, true),
+    (Goal.highest, 4, false),
+    (Goal.lowest, 6, false),
+    (Goal.lowest, 5, true),
+    (Goal.lowest, 4, true),
+  )
+
+  var ledger = digits(goal, 100), current = Scored { row: [0, 0, 0, 0], score: 5 }
+  copy_group(edit current, [1, 2, 1, 2], [0, 3], edit ledger, candidate => {
+    expect candidate == [1, 0, 0, 2]
+    found
+  })
+
+  expect ledger.evaluations() == 1
+  expect current.row == if is_kept { [1, 0, 0, 2] } else { [0, 0, 0, 0] }
+  expect current.score == if is_kept { found } else { 5 }
+}
+
+test "a copy that there's no budget to score isn't kept" {
+  var ledger = digits(:highest, 0), current = Scored { row: [0, 0, 0, 0], score: 5 }
+  copy_group(edit current, [2, 2, 2, 2], [0], edit ledger, _ => 9)
+  expect current == Scored { row: [0, 0, 0, 0], score: 5 }
+}

@@ -1,6 +1,11 @@
-// The search's main loop. Each round climbs from a random row.
+// The search's main loop, which follows Goldman and Punch's parameter-less population pyramid.
+//
+// Each round climbs from a random row, and then mixes it with each level of the pyramid in turn.
+// Whenever a level improves the row, it joins the level above, so higher levels hold better rows.
+// The pyramid grows for as long as the search runs, so nobody has to choose a population's size.
 import random { Rng }
 import ./ledger { Ledger, ScoreIsNan, Scored }
+import ./level { Level }
 import ./moves
 import ./rows { Row }
 
@@ -10,7 +15,7 @@ pub fn run<Value: Owned + Equal + Copy, Score: Owned + Ordered + Copy, E>(
   edit rng: Rng,
   score: fn([Value]) -> Score fails E,
 ) fails E | ScoreIsNan {
-  var rank = 0
+  var pyramid = Pyramid {}, rank = 0
   while not ledger.is_closed() {
     row = rows.draw(ledger.space.sizes, edit rng)
 
@@ -24,7 +29,36 @@ pub fn run<Value: Owned + Equal + Copy, Score: Owned + Ordered + Copy, E>(
     found = ledger.score_of(row, score) else break
     var current = Scored { row, score: found }
     moves.climb(edit current, edit ledger, edit rng, score)
+    pyramid.ascend(current, edit ledger, edit rng, score)
   }
+}
+
+// No row is in it twice, so that one common row can't crowd out the rest. keys has each one's key.
+type Pyramid { levels: List<Level> = [], keys: Set<List<Int>> = Set() }
+
+fn Pyramid.ascend<Value: Owned + Equal + Copy, Score: Owned + Ordered + Copy, E>(
+  edit self,
+  take start: Scored<Score>,
+  edit ledger: Ledger<Value, Score>,
+  edit rng: Rng,
+  score: fn([Value]) -> Score fails E,
+) fails E | ScoreIsNan {
+  var current = start, height = 0
+  @admit(0, current.row, ledger.space.sizes, edit rng)
+  while height < @levels.size and not ledger.is_closed() {
+    before = current.score
+    moves.mix(edit current, @levels[height], edit ledger, edit rng, score)
+    height += 1
+    if ledger.goal.prefers(current.score, before) {
+      @admit(height, current.row, ledger.space.sizes, edit rng)
+    }
+  }
+}
+
+fn Pyramid.admit(edit self, height: Int, row: [Int], sizes: [Int], edit rng: Rng) {
+  if not @keys.add(rows.pack(row, sizes)) { return }
+  if height == @levels.size { @levels.push(Level.new()) }
+  @levels[height].add(row, edit rng)
 }
 
 // Moves rank on to the first row that hasn't been scored. A whole search passes each row only once.

@@ -1,0 +1,34 @@
+import random
+
+fn level_of(members: [Row], edit rng: Rng) -> Level {
+  var level = Level.new()
+  for row in members { level.add(row, edit rng) }
+  level
+}
+
+test "positions that always go together are only copied together" (seed: u8) {
+  var rng = random.new(seed)
+  level = level_of([[0, 0, 0, 0], [1, 0, 1, 0], [0, 1, 0, 1], [1, 1, 1, 1]], edit rng)
+  expect level.groups.sorted() == [[0, 2], [1, 3]]
+}
+
+test "the groups are never more than an eighth behind the members" {
+  var rng = random.new(1), level = Level.new(), lessons = Set<Int>()
+  for _ in 0..200 {
+    level.add(rows.draw([2, 2, 2], edit rng), edit rng)
+    expect 8 * level.members.size <= 9 * level.learned_from
+    lessons.add(level.learned_from)
+  }
+
+  expect lessons.size < 40
+}
+
+test "a donor differs from the row within the group" {
+  var rng = random.new(1)
+  level = level_of([[0, 0, 1], [0, 1, 0], [0, 0, 0]], edit rng)
+  expect level.donor([0, 0, 0], [0], edit rng) is none
+  donors = Set.of(
+    List.filled_by(40, _ => copy level.donor([0, 0, 0], [0, 1], edit rng)).filter_map(row => row)
+  )
+  expect donors.keys() == [[0, 1, 0]]
+}

@@ -1,0 +1,60 @@
+// What the search finds, on problems whose answers are known.
+import linkage
+import random
+
+// Deals the positions out into blocks at random, so that their order tells the search nothing.
+fn hidden_blocks(count: Size, size: Size, edit rng: random.Rng) -> List<List<Int>> {
+  var positions = List.filled_by(count * size, position => position)
+  rng.shuffle(edit positions)
+  positions.chunks(size).map(block => block.sorted()).sorted()
+}
+
+fn digits(width: Size, values: Size) -> List<List<Int>> {
+  List.filled(width, List.filled_by(values, value => value))
+}
+
+// A block is worth most when all of its values are at their highest, and otherwise each step toward
+// that makes it worse.
+fn traps(candidate: [Int], blocks: [List<Int>], highest: Int) -> Int {
+  blocks.sum(block => {
+    top = highest * block.size
+    total = block.sum(position => candidate[position])
+    if total == top { top } else { top - 1 - total }
+  })
+}
+
+// Climbing alone would need some 16^8 climbs for the first of these.
+test "it solves traps that changing one position at a time can't" {
+  (count, size, values) = each((8, 5, 2), (6, 3, 4))
+  var rng = random.new(each(0..4))
+  blocks = hidden_blocks(count, size, edit rng)
+  top = count * size * (values - 1)
+  outcome = linkage.maximize(
+    digits(count * size, values),
+    10_000,
+    edit rng,
+    c => traps(c, blocks, values - 1),
+    top,
+  )
+  expect outcome.ending == :target_reached and outcome.best == List.filled(count * size, values - 1)
+}
+
+test "it minimizes just as well" {
+  var rng = random.new(each(0..4))
+  blocks = hidden_blocks(8, 5, edit rng)
+  outcome = linkage.minimize(digits(40, 2), 10_000, edit rng, c => -traps(c, blocks, 1), -40)
+  expect outcome.ending == :target_reached and outcome.best == List.filled(40, 1)
+}
+
+test "it crosses plateaus, where a block is worth nothing until it's complete" {
+  var rng = random.new(each(0..4))
+  blocks = hidden_blocks(8, 5, edit rng)
+  outcome = linkage.maximize(
+    digits(40, 2),
+    10_000,
+    edit rng,
+    c => blocks.count(block => block.all(at => c[at] == 1)),
+    8,
+  )
+  expect outcome.ending == :target_reached
+}
