@@ -2,8 +2,8 @@
 
 ## Open questions about the spec
 - **Which are "the groups it discovered"?** Clustering always ends in one tree, even when the
-  positions have nothing to do with each other. So the answer has both the whole tree, and the
-  groups in it that vary together more than chance explains.
+  positions have nothing to do with each other. So the answer has the whole tree, the groups that
+  stand out in it, and those of the groups that independent climbs confirm.
 - **Is a higher score better?** The spec doesn't say, so there's `maximize` and `minimize`.
 - **What if the scoring function is noisy?** A candidate is never scored twice, so its first score
   stands.

@@ -8,6 +8,7 @@ import ./src/ledger { Goal, Ledger }
 import ./src/rows
 import ./src/search
 import ./src/space { Space }
+import ./src/tree
 
 // A position has no allowed value, or has one that's NaN. Each case holds the position.
 pub type InvalidChoices = space.InvalidChoices
@@ -31,6 +32,11 @@ InvalidLimit is Shown {
 // candidate is better than the one that was returned.
 pub type Ending = target_reached | all_scored | budget_spent
 
+// One node of the tree. `positions` are in ascending order. `parts` has the places in the tree of
+// the two clusters that it joins, or none for a single position. `strength` says how closely those
+// two vary together, from 0 to 1.
+pub type Cluster = tree.Cluster
+
 pub data Outcome<Value: Owned, Score: Owned> {
   // The best candidate that was scored. Of several that tie, it's the first.
   best: List<Value>,
@@ -38,6 +44,15 @@ pub data Outcome<Value: Owned, Score: Owned> {
   // How many times the scoring function was called.
   evaluations: Int,
   ending: Ending,
+  // The positions that vary together among the better candidates. Each group has at least two, in
+  // ascending order, and no position is in two groups.
+  groups: List<List<Int>>,
+  // Those of the groups that also showed in independent climbs. The rest may only have been
+  // inherited together.
+  confirmed_groups: List<List<Int>>,
+  // The clusters that the groups were chosen from. Position i is at place i, each join comes after
+  // its parts, and the last has every position.
+  tree: List<Cluster>,
 }
 
 // Searches for the candidate with the highest score. A candidate has one of allowed[i] at each
@@ -77,7 +92,7 @@ fn optimize<Value: Owned + Equal + Copy, Score: Owned + Ordered + Copy, E>(
   if target != target { fail InvalidLimit.target_is_nan }
 
   var record = Ledger.new(Space.new(allowed), goal, budget, target)
-  search.run(edit record, edit rng, score)
+  findings = search.run(edit record, edit rng, score)
 
   best = record.best else panic("a search scores at least one row")
   Outcome {
@@ -85,6 +100,9 @@ fn optimize<Value: Owned + Equal + Copy, Score: Owned + Ordered + Copy, E>(
     score: best.score,
     evaluations: record.evaluations(),
     ending: ending_of(record),
+    groups: findings.groups,
+    confirmed_groups: findings.confirmed,
+    tree: findings.tree,
   }
 }
 

@@ -44,6 +44,16 @@ pub fn Sample.strength(self, one: Int, other: Int) -> F64 {
   max((left.entropy + right.entropy - joint.entropy) / joint.entropy, 0.0)
 }
 
+// Says how unlikely it is that two positions only vary together by chance. It's their mutual
+// information less the degrees of freedom that chance had to work with, and independent positions
+// exceed an amount x about once in e^x samples, or less. Unlike strength, it grows with the sample.
+pub fn Sample.evidence(self, one: Int, other: Int) -> F64 {
+  left = @columns[one]
+  right = @columns[other]
+  freedom = (left.holders.size - 1) * (right.holders.size - 1)
+  left.entropy + right.entropy - @joint(left, right).entropy - F64(freedom)
+}
+
 // pairs counts the different pairs of choices that occur.
 data Joint { entropy: F64, pairs: Int }
 

@@ -39,3 +39,9 @@ test "strength matches its definition" (pairs: List<(Choice, Choice)>) {
   expect (sample.strength(0, 1) - plain_strength(members)).abs() < 1e-9
   expect (sample.strength(1, 0) - plain_strength(members)).abs() < 1e-9
 }
+
+test "evidence is the sample's mutual information, less the degrees of freedom" {
+  sample = Sample.new([[0, 0, 5], [1, 1, 5], [2, 2, 5]].map(row => row.list()).repeat(10), 3)
+  expect (sample.evidence(0, 1) - (30.0 * 3.0.ln() - 4.0)).abs() < 1e-9
+  expect sample.evidence(0, 2).abs() < 1e-9
+}

@@ -4,6 +4,7 @@
 // Whenever a level improves the row, it joins the level above, so higher levels hold better rows.
 // The pyramid grows for as long as the search runs, so nobody has to choose a population's size.
 import random { Rng }
+import ./findings { Findings }
 import ./ledger { Ledger, ScoreIsNan, Scored }
 import ./level { Level }
 import ./moves
@@ -14,8 +15,8 @@ pub fn run<Value: Owned + Equal + Copy, Score: Owned + Ordered + Copy, E>(
   edit ledger: Ledger<Value, Score>,
   edit rng: Rng,
   score: fn([Value]) -> Score fails E,
-) fails E | ScoreIsNan {
-  var pyramid = Pyramid {}, rank = 0
+) -> Findings fails E | ScoreIsNan {
+  var pyramid = Pyramid {}, peaks = List<Row>(), rank = 0
   while not ledger.is_closed() {
     row = rows.draw(ledger.space.sizes, edit rng)
 
@@ -29,8 +30,12 @@ pub fn run<Value: Owned + Equal + Copy, Score: Owned + Ordered + Copy, E>(
     found = ledger.score_of(row, score) else break
     var current = Scored { row, score: found }
     moves.climb(edit current, edit ledger, edit rng, score)
+    if ledger.is_closed() { break }
+    peaks.push(current.row)
     pyramid.ascend(current, edit ledger, edit rng, score)
   }
+
+  Findings.new(pyramid.levels.flat_map(level => level.members), peaks, ledger.space.sizes.size)
 }
 
 // No row is in it twice, so that one common row can't crowd out the rest. keys has each one's key.

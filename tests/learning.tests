@@ -58,3 +58,30 @@ test "it crosses plateaus, where a block is worth nothing until it's complete" {
   )
   expect outcome.ending == :target_reached
 }
+
+test "it reports the hidden blocks, and confirms no group of positions that don't matter" {
+  (count, size, values) = each((6, 4, 2), (4, 3, 3))
+  var rng = random.new(each(0..4))
+  blocks = hidden_blocks(count + 1, size, edit rng)[1..].list()
+  outcome = linkage.maximize(
+    digits((count + 1) * size, values),
+    10_000,
+    edit rng,
+    c => traps(c, blocks, values - 1),
+  )
+  expect outcome.confirmed_groups == blocks
+  expect blocks.all(block => outcome.groups.has(block))
+}
+
+test "positions that each count on their own form no groups" {
+  var rng = random.new(each(0..4))
+  outcome = linkage.maximize(digits(20, 3), 5_000, edit rng, c => c.sum())
+  expect outcome.score == 40 and outcome.groups.is_empty()
+}
+
+test "it reports the blocks of a problem that has only four peaks" {
+  var rng = random.new(each(0..4))
+  blocks = hidden_blocks(2, 5, edit rng)
+  outcome = linkage.maximize(digits(10, 2), 1024, edit rng, c => traps(c, blocks, 1))
+  expect outcome.groups == blocks
+}

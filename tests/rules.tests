@@ -63,6 +63,21 @@ test "every rule holds on any small problem" (
   }
 
   expect (outcome.ending, outcome.evaluations) == expected
+  expect_sound_groups(outcome, allowed.size)
+}
+
+fn expect_sound_groups(outcome: linkage.Outcome<Int, Int>, width: Size) {
+  grouped = outcome.groups.flatten()
+  expect Set.of(grouped).size == grouped.size
+  for group in outcome.groups {
+    expect group.size >= 2 and group.is_sorted()
+    expect outcome.tree.any(cluster => cluster.positions == group)
+  }
+
+  expect outcome.confirmed_groups.all(group => outcome.groups.has(group))
+  expect outcome.tree.size == max(2 * width - 1, 0)
+  for position in 0..width { expect outcome.tree[position].positions == [position] }
+  expect outcome.tree.all(cluster => 0.0 <= cluster.strength <= 1.0)
 }
 
 fn logged_score(problem: Problem, candidate: [Int], edit asked: List<List<Int>>) -> Int {

@@ -1,0 +1,65 @@
+// Works out what a search tells its caller about which positions belong together.
+import ./dependence { Sample }
+import ./rows { Row }
+import ./tree { Cluster }
+
+// Among independent rows, chance passes for evidence in at most about one sample in this many.
+const samples_per_false_alarm = 100.0
+
+pub data Findings { tree: List<Cluster>, groups: List<List<Int>>, confirmed: List<List<Int>> }
+
+// The members of the pyramid show a group soonest, but they have copied from each other, so some of
+// what they share is only inherited. The peaks were each climbed from a random row, so they can
+// tell a real dependency from that.
+pub fn Findings.new(members: [Row], peaks: [Row], width: Size) -> Findings {
+  best = Sample.new(members, width)
+  independent = Sample.new(peaks, width)
+  clusters = tree.build(List.filled_by(width, position => position), (a, b) => best.strength(a, b))
+
+  // A small problem has too few different members to show anything, but its peaks repeat.
+  places = distinct_clusters(clusters, place => {
+    is_beyond_chance(clusters, place, best) or is_beyond_chance(clusters, place, independent)
+  })
+
+  confirmed = places.filter(place => is_beyond_chance(clusters, place, independent))
+  Findings {
+    groups: places.map(place => clusters[place].positions).sorted(),
+    confirmed: confirmed.map(place => clusters[place].positions).sorted(),
+    tree: clusters,
+  }
+}
+
+// Returns the places of the clusters that stand out most from the rest of the tree, none of which
+// is inside another. A cluster is worth its size times how much stronger it is than its parent, and
+// is chosen if that's more than the best choice of clusters inside it is worth.
+fn distinct_clusters(clusters: [Cluster], is_eligible: fn(Int) -> Bool) -> List<Int> {
+  var parent_strength = List.filled(clusters.size, 0.0)
+  for cluster in clusters {
+    (left, right) = cluster.parts else continue
+    parent_strength[left] = cluster.strength
+    parent_strength[right] = cluster.strength
+  }
+
+  var worth = List.filled(clusters.size, 0.0), chosen = List.filled(clusters.size, List<Int>())
+  for place, cluster in clusters {
+    (left, right) = cluster.parts else continue
+    own = F64(cluster.positions.size) * (cluster.strength - parent_strength[place])
+    inside = worth[left] + worth[right]
+    is_chosen = own > inside and is_eligible(place)
+    worth[place] = if is_chosen { own } else { inside }
+    chosen[place] = if is_chosen { [place] } else { chosen[left] + chosen[right] }
+  }
+
+  chosen.pop() else []
+}
+
+// Whether the two parts of a cluster vary together by more than chance explains. The more pairs of
+// positions there are, the more tries chance has had, so the more evidence it takes.
+fn is_beyond_chance(clusters: [Cluster], place: Int, sample: Sample) -> Bool {
+  (left_place, right_place) = clusters[place].parts else return false
+  left = clusters[left_place].positions
+  right = clusters[right_place].positions
+  total = left.sum(one => right.sum(other => sample.evidence(one, other)))
+  pairs = sample.width() * (sample.width() - 1) / 2
+  total / F64(left.size * right.size) > (F64(pairs) * samples_per_false_alarm).ln()
+}
