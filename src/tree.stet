@@ -36,10 +36,13 @@ pub fn build(order: [Int], strength: fn(Int, Int) -> F64) -> List<Cluster> {
       strength: links.between(tip, next),
     }
 
-    slots.retain(slot => slot != next)
+    slots.retain(slot => slot != tip and slot != next)
     links.merge(tip, left.size, next, right.size, slots)
     place_of[tip] = tree.size
     tree.push(joined)
+
+    // Going to the back keeps the tree balanced where links tie, and so keeps its clusters small.
+    slots.push(tip)
   }
 
   tree
@@ -83,9 +86,8 @@ fn Links.nearest(self, slot: Int, slots: [Int], favorite: Int?) -> Int {
 }
 
 // Gives the slot that's kept the links of the two clusters together.
-fn Links.merge(edit self, kept: Int, kept_size: Int, gone: Int, gone_size: Int, slots: [Int]) {
-  for other in slots {
-    if other == kept { continue }
+fn Links.merge(edit self, kept: Int, kept_size: Int, gone: Int, gone_size: Int, others: [Int]) {
+  for other in others {
     first = @between(kept, other)
     second = @between(gone, other)
     mean = (first * F64(kept_size) + second * F64(gone_size)) / F64(kept_size + gone_size)

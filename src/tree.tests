@@ -57,3 +57,8 @@ test "linked positions are joined however far apart they are" {
   expect tree.any(cluster => cluster.positions == [0, 2, 4] and cluster.strength == 1.0)
   expect tree.any(cluster => cluster.positions == [1, 3, 5] and cluster.strength == 1.0)
 }
+
+test "positions with no links make a balanced tree" {
+  tree = build(first_positions(64), (_, _) => 0.0)
+  expect tree.sum(cluster => cluster.positions.size) == 64 * 7
+}
