@@ -4,7 +4,7 @@
 pub module
 
 import random { Rng }
-import ./src/ledger { Goal, Ledger }
+import ./src/ledger { Goal, Ledger, evaluate }
 import ./src/rows
 import ./src/search
 import ./src/space { Space }
@@ -66,6 +66,10 @@ pub fn maximize<Value: Owned + Equal + Copy, Score: Owned + Ordered + Copy, E>(
   score: fn([Value]) -> Score fails E,
   target: Score? = none,
 ) -> Outcome<Value, Score> fails E | InvalidChoices | InvalidLimit | ScoreIsNan {
+  claim if succeeds {
+    every evaluate<Value, Score>(_) returned found { found <= result.score }
+  }
+
   optimize(:highest, allowed, budget, edit rng, score, target)
 }
 
@@ -77,6 +81,10 @@ pub fn minimize<Value: Owned + Equal + Copy, Score: Owned + Ordered + Copy, E>(
   score: fn([Value]) -> Score fails E,
   target: Score? = none,
 ) -> Outcome<Value, Score> fails E | InvalidChoices | InvalidLimit | ScoreIsNan {
+  claim if succeeds {
+    every evaluate<Value, Score>(_) returned found { found >= result.score }
+  }
+
   optimize(:lowest, allowed, budget, edit rng, score, target)
 }
 
@@ -88,6 +96,25 @@ fn optimize<Value: Owned + Equal + Copy, Score: Owned + Ordered + Copy, E>(
   score: fn([Value]) -> Score fails E,
   target: Score?,
 ) -> Outcome<Value, Score> fails E | InvalidChoices | InvalidLimit | ScoreIsNan {
+  claim before evaluate<Value, Score>(_) { evaluate.calls.size < budget }
+  claim before evaluate<Value, Score>(candidate) {
+    evaluate never failed
+      and every evaluate<Value, Score>(earlier) returned _ { earlier != candidate }
+  }
+
+  claim before evaluate<Value, Score>(candidate) { space.allows(allowed, candidate) }
+  claim if succeeds { result.evaluations == evaluate.calls.size }
+  claim if succeeds { space.allows(allowed, result.best) }
+  claim if succeeds {
+    any evaluate<Value, Score>(candidate) returned found {
+      candidate == result.best and found == result.score
+    }
+  }
+
+  claim if succeeds {
+    every evaluate<Value, Score>(_) returned found { not goal.prefers(found, result.score) }
+  }
+
   if budget < 1 { fail InvalidLimit.budget_below_one }
   if target != target { fail InvalidLimit.target_is_nan }
 

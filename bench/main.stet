@@ -26,9 +26,11 @@ fn sum_of_blocks(row: [Int], size: Int, worth: fn(Int) -> Int) -> Int {
 
 // Each aligned run of 2, 4, 8, … positions is worth its size if they all agree.
 fn agreeing_runs(row: [Int]) -> Int {
-  if row.size == 1 { return 0 }
+  if row.size <= 1 { return 0 }
   half = row.size / 2
   own = if row.all(value => value == row[0]) { row.size } else { 0 }
+
+  // allow(may-not-terminate): Each call halves the row.
   own + agreeing_runs(row[..half]) + agreeing_runs(row[half..])
 }
 

@@ -12,6 +12,8 @@ pub fn Goal.prefers<Score: Ordered>(self, one: Score, other: Score) -> Bool {
   }
 }
 
+pub type Budget = Int where it >= 0
+
 pub data Scored<Score: Owned> { row: Row, score: Score }
 
 // NaN is neither better nor worse than any score, so a search couldn't tell which to keep.
@@ -24,16 +26,22 @@ ScoreIsNan is Shown {
 pub type Ledger<Value: Owned + Equal + Copy, Score: Owned + Ordered + Copy> {
   pub readonly space: Space<Value>,
   pub readonly goal: Goal,
-  pub readonly budget: Int,
+  pub readonly budget: Budget,
   pub readonly target: Score?,
   pub readonly best: Scored<Score>?,
   scores: Map<List<Int>, Score>,
 }
+  claim @scores.size <= @budget
+  claim (@best is none) == (@scores.size == 0)
+  claim if @best is some(best) { @vouches_for(best) }
+  claim if @best is some(best) {
+    every _, known in @scores { not @goal.prefers(known, best.score) }
+  }
 
 pub fn Ledger.new(
   take space: Space<Value>,
   goal: Goal,
-  budget: Int,
+  budget: Budget,
   take target: Score?,
 ) -> Ledger<Value, Score> {
   Ledger { space, goal, budget, target, best: none, scores: Map() }
@@ -41,7 +49,11 @@ pub fn Ledger.new(
 
 pub fn Ledger.evaluations(self) -> Size { @scores.size }
 
-pub fn Ledger.has_scored(self, row: [Int]) -> Bool { @scores.has(rows.pack(row, @space.sizes)) }
+pub fn Ledger.has_scored(self, row: [Int]) -> Bool {
+  claim result == (@recall(row) is not none)
+
+  @scores.has(rows.pack(row, @space.sizes))
+}
 
 pub fn Ledger.has_reached_target(self) -> Bool {
   @target is some(target) and @best is some(best) and not @goal.prefers(target, best.score)
@@ -56,6 +68,15 @@ pub fn Ledger.score_of<Value, Score, E>(
   row: [Int],
   score: fn([Value]) -> Score fails E,
 ) -> Score? fails E | ScoreIsNan {
+  proved require rows.fits(row, @space.sizes)
+  claim before evaluate<Value, Score>(candidate) { (old self).may_ask(candidate) }
+  claim if succeeds { @accounts_for_calls_since(old self) }
+  claim if succeeds { result == @recall(row) }
+  claim if succeeds and not (old self).is_closed() { result is not none }
+  claim if succeeds and not (old self).is_closed() and (old self).recall(row) is none {
+    @evaluations() > (old self).evaluations()
+  }
+
   key = rows.pack(row, @space.sizes)
   if @scores.get(key) is some(known) { return known }
   if @is_closed() { return none }
@@ -70,7 +91,49 @@ pub fn Ledger.score_of<Value, Score, E>(
 
 // A claim can't name the calls of a function parameter, so it names this function's instead. Never
 // call the scoring function in any other way.
-fn evaluate<Value, Score, E>(candidate: [Value], score: fn([Value]) -> Score fails E) -> Score
+pub fn evaluate<Value, Score, E>(candidate: [Value], score: fn([Value]) -> Score fails E) -> Score
     fails E {
   score(candidate)
+}
+
+// The claims are written in terms of these definitions.
+
+pub spec fn Ledger.recall(self, row: [Int]) -> Score? {
+  @scores.get(rows.key_of(row, @space.sizes))
+}
+
+// Whether the row is one that may be tried, and this is the score that it was given.
+pub spec fn Ledger.vouches_for(self, scored: Scored<Score>) -> Bool {
+  rows.fits(scored.row, @space.sizes) and @recall(scored.row) == scored.score
+}
+
+// Whether the scoring function may be given this candidate next, in a step that began with self.
+pub spec fn Ledger.may_ask(self, candidate: [Value]) -> Bool {
+  @scores.size + evaluate.calls.size < @budget
+    and space.allows(@space.values, candidate)
+    and @recall(@space.row_of(candidate)) is none
+    and evaluate never failed
+    and every evaluate<Value, Score>(earlier) returned _ { earlier != candidate }
+}
+
+// Whether self is what start became by recording the calls that have been made since.
+pub spec fn Ledger.accounts_for_calls_since(self, start: Ledger<Value, Score>) -> Bool {
+  identical(@space, start.space)
+    and @goal == start.goal
+    and @budget == start.budget
+    and identical(@target, start.target)
+    and @scores.size == start.scores.size + evaluate.calls.size
+    and evaluate never failed
+    and (every key: List<Int> {
+      if start.scores.has(key) { @scores.get(key) == start.scores.get(key) }
+    })
+    and (every evaluate<Value, Score>(candidate) returned found {
+      @recall(@space.row_of(candidate)) == found
+    })
+    and (@best == start.best or any evaluate<Value, Score>(candidate) returned found {
+      @best is some(best)
+        and best.score == found
+        and space.allows(@space.values, candidate)
+        and best.row == @space.row_of(candidate)
+    })
 }

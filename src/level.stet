@@ -16,7 +16,13 @@ pub type Level {
 
 pub fn Level.new() -> Level { Level {} }
 
+pub spec fn Level.fits(self, sizes: [Int]) -> Bool {
+  every member in @members { rows.fits(member, sizes) }
+}
+
 pub fn Level.add(edit self, take row: Row, edit rng: Rng) {
+  claim @members == old @members + [old row]
+
   width = row.size
   @members.push(row)
 
@@ -52,6 +58,7 @@ fn groups_to_copy(clusters: [Cluster]) -> List<List<Int>> {
 // Returns a random member that differs from the row somewhere in the group, if it finds one.
 pub fn Level.donor(self, row: [Int], group: [Int], edit rng: Rng) -> read Row? {
   from self
+  claim if result is some(member) { @members.has(member) }
 
   for _ in 0..min(donor_draws, 2 * @members.size) {
     member = @members[rng.below(@members.size)]

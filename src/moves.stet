@@ -1,6 +1,6 @@
 // The ways in which a search changes a row. None of them leaves it with a worse score.
 import random { Rng }
-import ./ledger { Ledger, ScoreIsNan, Scored }
+import ./ledger { Ledger, ScoreIsNan, Scored, evaluate }
 import ./level { Level }
 import ./rows { Row }
 
@@ -12,9 +12,21 @@ pub fn climb<Value: Owned + Equal + Copy, Score: Owned + Ordered + Copy, E>(
   edit rng: Rng,
   score: fn([Value]) -> Score fails E,
 ) fails E | ScoreIsNan {
+  proved require ledger.vouches_for(current)
+  claim before evaluate<Value, Score>(candidate) { (old ledger).may_ask(candidate) }
+  claim if succeeds { ledger.accounts_for_calls_since(old ledger) }
+  claim if succeeds { ledger.vouches_for(current) }
+  claim not ledger.goal.prefers(old current.score, current.score)
+
   for position in rows.shuffled_indexes(current.row.size, edit rng) {
+    invariant ledger.accounts_for_calls_since(old ledger) and ledger.vouches_for(current)
+    invariant not ledger.goal.prefers(old current.score, current.score)
+
     start = current.row[position]
     for choice in rows.shuffled_indexes(ledger.space.sizes[position], edit rng) {
+      invariant ledger.accounts_for_calls_since(old ledger) and ledger.vouches_for(current)
+      invariant not ledger.goal.prefers(old current.score, current.score)
+
       if ledger.is_closed() { return }
       if choice == start { continue }
       var trial = copy current.row
@@ -32,7 +44,17 @@ pub fn mix<Value: Owned + Equal + Copy, Score: Owned + Ordered + Copy, E>(
   edit rng: Rng,
   score: fn([Value]) -> Score fails E,
 ) fails E | ScoreIsNan {
+  proved require ledger.vouches_for(current)
+  proved require level.fits(ledger.space.sizes)
+  claim before evaluate<Value, Score>(candidate) { (old ledger).may_ask(candidate) }
+  claim if succeeds { ledger.accounts_for_calls_since(old ledger) }
+  claim if succeeds { ledger.vouches_for(current) }
+  claim not ledger.goal.prefers(old current.score, current.score)
+
   for group in level.groups {
+    invariant ledger.accounts_for_calls_since(old ledger) and ledger.vouches_for(current)
+    invariant not ledger.goal.prefers(old current.score, current.score)
+
     if ledger.is_closed() { return }
     donor = level.donor(current.row, group, edit rng) else continue
     copy_group(edit current, donor, group, edit ledger, score)
@@ -46,9 +68,29 @@ fn copy_group<Value: Owned + Equal + Copy, Score: Owned + Ordered + Copy, E>(
   edit ledger: Ledger<Value, Score>,
   score: fn([Value]) -> Score fails E,
 ) fails E | ScoreIsNan {
+  proved require ledger.vouches_for(current) and rows.fits(donor, ledger.space.sizes)
+  claim before evaluate<Value, Score>(candidate) { (old ledger).may_ask(candidate) }
+  claim if succeeds { ledger.accounts_for_calls_since(old ledger) }
+  claim if succeeds { ledger.vouches_for(current) }
+  claim not ledger.goal.prefers(old current.score, current.score)
+
+  // The whole group is copied and nothing else, or the row stays as it was.
+  claim current.row == old current.row or is_copy(current.row, old current.row, donor, group)
+
   var trial = copy current.row
-  for position in group { trial[position] = donor[position] }
+  for done, position in group {
+    invariant is_copy(trial, current.row, donor, group[..done])
+
+    trial[position] = donor[position]
+  }
+
   keep_unless_worse(edit current, trial, edit ledger, score)
+}
+
+spec fn is_copy(row: [Int], original: [Int], donor: [Int], group: [Int]) -> Bool {
+  row.size == original.size and row.size == donor.size and every position, choice in row {
+    choice == if group.has(position) { donor[position] } else { original[position] }
+  }
 }
 
 // A tie is kept, so that a row can drift across a plateau.
@@ -58,6 +100,18 @@ fn keep_unless_worse<Value: Owned + Equal + Copy, Score: Owned + Ordered + Copy,
   edit ledger: Ledger<Value, Score>,
   score: fn([Value]) -> Score fails E,
 ) fails E | ScoreIsNan {
+  proved require ledger.vouches_for(current) and rows.fits(trial, ledger.space.sizes)
+  claim before evaluate<Value, Score>(candidate) { (old ledger).may_ask(candidate) }
+  claim if succeeds { ledger.accounts_for_calls_since(old ledger) }
+  claim if succeeds { ledger.vouches_for(current) }
+  claim not ledger.goal.prefers(old current.score, current.score)
+  claim current.row == old current.row or current.row == old trial
+  claim if succeeds
+      and ledger.recall(old trial) is some(found)
+      and not ledger.goal.prefers(old current.score, found) {
+    current.row == old trial
+  }
+
   found = ledger.score_of(trial, score) else return
   if not ledger.goal.prefers(current.score, found) { current = Scored { row: trial, score: found } }
 }

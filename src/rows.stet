@@ -20,8 +20,13 @@ pub fn count(sizes: [Int]) -> Int {
 
 // Each rank from 0 up to count(sizes) gives a different row.
 pub fn at_rank(sizes: [Int], rank: Int) -> Row {
+  proved require rank >= 0 and every size in sizes { size >= 1 }
+  claim fits(result, sizes)
+
   var row = Row(), rest = rank
-  for size in sizes {
+  for position, size in sizes {
+    invariant rest >= 0 and fits(row, sizes[..position])
+
     row.push(rest % size)
     rest /= size
   }
@@ -29,14 +34,23 @@ pub fn at_rank(sizes: [Int], rank: Int) -> Row {
   row
 }
 
-pub fn draw(sizes: [Int], edit rng: Rng) -> Row { sizes.map(size => rng.below(size)) }
+pub fn draw(sizes: [Int], edit rng: Rng) -> Row {
+  claim fits(result, sizes)
+
+  sizes.map(size => rng.below(size))
+}
 
 // Returns a short key that no other row has. A search remembers every row that it has scored, so
 // this decides how much memory it needs. The choices become the digits of a number, and a new
 // number is begun whenever the next digit might not fit.
 pub fn pack(row: [Int], sizes: [Int]) -> List<Int> {
+  claim result == words_of(row, sizes)
+  claim result == key_of(row, sizes)
+
   var words = List<Int>(), word = 0, span = 1
   for position, choice in row {
+    invariant packing(row[..position], sizes) == Packing { words, word, span }
+
     size = sizes[position]
     if span.checked_mul(size) is some(wider) {
       word = word * size + choice
@@ -52,7 +66,71 @@ pub fn pack(row: [Int], sizes: [Int]) -> List<Int> {
   words
 }
 
+// What pack returns. A proof's lists and numbers have no limits, but a Map's key does.
+pub spec fn key_of(row: [Int], sizes: [Int]) -> [Int] {
+  opaque
+
+  claim is_storable(result)
+
+  if is_storable(words_of(row, sizes)) { words_of(row, sizes) } else { [] }
+}
+
+pub spec fn is_storable(words: [Int]) -> Bool {
+  words.size <= 1 << 48 and every word in words { Int.min_value() <= word <= Int.max_value() }
+}
+
+pub spec fn words_of(row: [Int], sizes: [Int]) -> [Int] {
+  opaque
+  packed = packing(row, sizes)
+  packed.words + [packed.word]
+}
+
+spec data Packing { words: List<Int>, word: Int, span: Int }
+
+spec fn packing(row: [Int], sizes: [Int]) -> Packing {
+  choice = row.last() else return Packing { words: [], word: 0, span: 1 }
+  size = sizes.get(row.size - 1) else 1
+  before = packing(row[..row.size - 1], sizes)
+  if Int.min_value() <= before.span * size <= Int.max_value() {
+    Packing { words: before.words, word: before.word * size + choice, span: before.span * size }
+  } else {
+    Packing { words: before.words + [before.word], word: choice, span: size }
+  }
+}
+
+// A row is never given another row's score from memory.
+pub proof fn keys_differ(one: [Int], other: [Int], sizes: [Int]) {
+  require fits(one, sizes), fits(other, sizes)
+  claim if words_of(one, sizes) == words_of(other, sizes) { one == other }
+
+  left = packing(one, sizes)
+  right = packing(other, sizes)
+  prove if words_of(one, sizes) == words_of(other, sizes) {
+    left.words == right.words and left.word == right.word
+  } by {
+    prove words_of(one, sizes) == left.words + [left.word]
+      and words_of(other, sizes) == right.words + [right.word]
+    prove left.words == words_of(one, sizes)[..left.words.size]
+      and left.word == words_of(one, sizes)[left.words.size]
+  }
+
+  packings_differ(one, other, sizes)
+}
+
+proof fn packings_differ(one: [Int], other: [Int], sizes: [Int]) {
+  require one.size == other.size, one.size <= sizes.size
+  require every at in 0..one.size { 0 <= one[at] < sizes[at] and 0 <= other[at] < sizes[at] }
+  claim packing(one, sizes).span == packing(other, sizes).span
+  claim if packing(one, sizes) == packing(other, sizes) { one == other }
+
+  if one.size > 0 {
+    packings_differ(one[..one.size - 1], other[..one.size - 1], sizes)
+  }
+}
+
 pub fn shuffled_indexes(size: Int, edit rng: Rng) -> List<Int> {
+  claim every index in result { 0 <= index < size }
+
   var indexes = List.filled_by(size, index => index)
   rng.shuffle(edit indexes)
   indexes

@@ -5,7 +5,7 @@
 // The pyramid grows for as long as the search runs, so nobody has to choose a population's size.
 import random { Rng }
 import ./findings { Findings }
-import ./ledger { Ledger, ScoreIsNan, Scored }
+import ./ledger { Ledger, ScoreIsNan, Scored, evaluate }
 import ./level { Level }
 import ./moves
 import ./rows { Row }
@@ -16,8 +16,14 @@ pub fn run<Value: Owned + Equal + Copy, Score: Owned + Ordered + Copy, E>(
   edit rng: Rng,
   score: fn([Value]) -> Score fails E,
 ) -> Findings fails E | ScoreIsNan {
+  claim before evaluate<Value, Score>(candidate) { (old ledger).may_ask(candidate) }
+  claim if succeeds { ledger.accounts_for_calls_since(old ledger) }
+
   var pyramid = Pyramid {}, peaks = List<Row>(), rank = 0
   while not ledger.is_closed() {
+    invariant ledger.accounts_for_calls_since(old ledger)
+    invariant pyramid.fits(ledger.space.sizes) and rank >= 0
+
     row = rows.draw(ledger.space.sizes, edit rng)
 
     // A remembered score costs no budget, so the search would never end if it kept meeting those.
@@ -41,6 +47,10 @@ pub fn run<Value: Owned + Equal + Copy, Score: Owned + Ordered + Copy, E>(
 // No row is in it twice, so that one common row can't crowd out the rest. keys has each one's key.
 type Pyramid { levels: List<Level> = [], keys: Set<List<Int>> = Set() }
 
+spec fn Pyramid.fits(self, sizes: [Int]) -> Bool {
+  every level in @levels { level.fits(sizes) }
+}
+
 fn Pyramid.ascend<Value: Owned + Equal + Copy, Score: Owned + Ordered + Copy, E>(
   edit self,
   take start: Scored<Score>,
@@ -48,9 +58,17 @@ fn Pyramid.ascend<Value: Owned + Equal + Copy, Score: Owned + Ordered + Copy, E>
   edit rng: Rng,
   score: fn([Value]) -> Score fails E,
 ) fails E | ScoreIsNan {
+  proved require ledger.vouches_for(start) and @fits(ledger.space.sizes)
+  claim before evaluate<Value, Score>(candidate) { (old ledger).may_ask(candidate) }
+  claim if succeeds { ledger.accounts_for_calls_since(old ledger) }
+  claim if succeeds { @fits(ledger.space.sizes) }
+
   var current = start, height = 0
   @admit(0, current.row, ledger.space.sizes, edit rng)
   while height < @levels.size and not ledger.is_closed() {
+    invariant ledger.accounts_for_calls_since(old ledger) and ledger.vouches_for(current)
+    invariant @fits(ledger.space.sizes)
+
     before = current.score
     moves.mix(edit current, @levels[height], edit ledger, edit rng, score)
     height += 1
@@ -61,6 +79,9 @@ fn Pyramid.ascend<Value: Owned + Equal + Copy, Score: Owned + Ordered + Copy, E>
 }
 
 fn Pyramid.admit(edit self, height: Int, row: [Int], sizes: [Int], edit rng: Rng) {
+  proved require @fits(sizes) and rows.fits(row, sizes)
+  claim @fits(sizes)
+
   if not @keys.add(rows.pack(row, sizes)) { return }
   if height == @levels.size { @levels.push(Level.new()) }
   @levels[height].add(row, edit rng)
@@ -71,6 +92,12 @@ fn next_unscored<Value: Owned + Equal + Copy, Score: Owned + Ordered + Copy>(
   ledger: Ledger<Value, Score>,
   edit rank: Int,
 ) -> Row? {
+  proved require rank >= 0
+  claim rank >= 0
+  claim if result is some(row) {
+    rows.fits(row, ledger.space.sizes) and ledger.recall(row) is none
+  }
+
   while rank < rows.count(ledger.space.sizes) {
     row = rows.at_rank(ledger.space.sizes, rank)
     if not ledger.has_scored(row) { return row }

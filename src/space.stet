@@ -1,5 +1,6 @@
 // The candidates that a search may try. The search works on rows of indexes, and this module turns
 // those into the caller's values.
+import ./rows
 
 pub type InvalidChoices = no_values(Int) | not_a_number(Int)
 
@@ -14,9 +15,24 @@ InvalidChoices is Shown {
 
 // Each position has at least one value, and has none twice, so different rows stand for different
 // candidates.
-pub type Space<Value: Owned> { values: List<List<Value>>, pub readonly sizes: List<Int> }
+pub type Space<Value: Owned + Equal + Copy> {
+  pub readonly values: List<List<Value>>,
+  pub readonly sizes: List<Int>,
+}
+  claim @sizes.size == @values.size
+  claim every position, listed in @values { @sizes[position] == listed.size and listed.size >= 1 }
+  claim every listed in @values { has_no_repeats(listed) }
 
 pub fn Space.new<Value: Owned + Equal + Copy>(allowed: [List<Value>]) -> Space<Value> {
+  claim fails == allowed.any(listed => listed.is_empty() or listed.any(value => value != value))
+  claim if succeeds { result.values.size == allowed.size }
+  claim if succeeds {
+    every position, listed in allowed {
+      (every value in result.values[position] { listed.has(value) })
+        and every value in listed { result.values[position].has(value) }
+    }
+  }
+
   var values = List<List<Value>>()
   for position, listed in allowed {
     if listed.is_empty() { fail InvalidChoices.no_values(position) }
@@ -31,12 +47,37 @@ pub fn Space.new<Value: Owned + Equal + Copy>(allowed: [List<Value>]) -> Space<V
 }
 
 fn without_repeats<Value: Owned + Equal + Copy>(listed: [Value]) -> List<Value> {
+  claim has_no_repeats(result)
+  claim every value in result { listed.has(value) }
+  claim every value in listed { result.has(value) }
+
   var distinct = List<Value>()
   for value in listed { distinct.push_unique(value) }
   distinct
 }
 
 // Returns the values that a row stands for.
-pub fn Space.candidate<Value: Owned + Copy>(self, row: [Int]) -> List<Value> {
+pub fn Space.candidate(self, row: [Int]) -> List<Value> {
+  proved require rows.fits(row, @sizes)
+  claim allows(@values, result) and @row_of(result) == row
+
   List.filled_by(row.size, position => @values[position][row[position]])
+}
+
+// Whether each of a candidate's values is among those that are allowed at its position.
+pub spec fn allows<Value: Exact + Equal>(allowed: [List<Value>], candidate: [Value]) -> Bool {
+  candidate.size == allowed.size
+    and every position, value in candidate { allowed[position].has(value) }
+}
+
+// The row that stands for a candidate, with -1 for a value that isn't allowed.
+pub spec fn Space.row_of(self, candidate: [Value]) -> [Int] {
+  range_list(0, min(candidate.size, @values.size))
+    .map(position => @values[position].find(candidate[position]) else -1)
+}
+
+spec fn has_no_repeats<Value: Exact + Equal>(values: [Value]) -> Bool {
+  every i in 0..values.size {
+    every j in 0..i { values[i] != values[j] }
+  }
 }
