@@ -32,6 +32,7 @@ pub type Ledger<Value: Owned + Equal + Copy, Score: Owned + Ordered + Copy> {
   scores: Map<List<Int>, Score>,
 }
   claim @scores.size <= @budget
+  claim every _, known in @scores { known == known }  // None is NaN.
   claim (@best is none) == (@scores.size == 0)
   claim if @best is some(best) { @vouches_for(best) }
   claim if @best is some(best) {
