@@ -66,6 +66,11 @@ pub fn maximize<Value: Owned + Equal + Copy, Score: Owned + Ordered + Copy, E>(
   score: fn([Value]) -> Score fails E,
   target: Score? = none,
 ) -> Outcome<Value, Score> fails E | InvalidChoices | InvalidLimit | ScoreIsNan {
+  claim before evaluate<Value, Score>(candidate) {
+    may_score<Value, Score>(candidate, allowed, budget)
+  }
+
+  claim if succeeds { is_true_to_calls(result, allowed) }
   claim if succeeds {
     every evaluate<Value, Score>(_) returned found { found <= result.score }
   }
@@ -81,6 +86,11 @@ pub fn minimize<Value: Owned + Equal + Copy, Score: Owned + Ordered + Copy, E>(
   score: fn([Value]) -> Score fails E,
   target: Score? = none,
 ) -> Outcome<Value, Score> fails E | InvalidChoices | InvalidLimit | ScoreIsNan {
+  claim before evaluate<Value, Score>(candidate) {
+    may_score<Value, Score>(candidate, allowed, budget)
+  }
+
+  claim if succeeds { is_true_to_calls(result, allowed) }
   claim if succeeds {
     every evaluate<Value, Score>(_) returned found { found >= result.score }
   }
@@ -96,21 +106,11 @@ fn optimize<Value: Owned + Equal + Copy, Score: Owned + Ordered + Copy, E>(
   score: fn([Value]) -> Score fails E,
   target: Score?,
 ) -> Outcome<Value, Score> fails E | InvalidChoices | InvalidLimit | ScoreIsNan {
-  claim before evaluate<Value, Score>(_) { evaluate.calls.size < budget }
   claim before evaluate<Value, Score>(candidate) {
-    evaluate never failed
-      and every evaluate<Value, Score>(earlier) returned _ { earlier != candidate }
+    may_score<Value, Score>(candidate, allowed, budget)
   }
 
-  claim before evaluate<Value, Score>(candidate) { space.allows(allowed, candidate) }
-  claim if succeeds { result.evaluations == evaluate.calls.size }
-  claim if succeeds { space.allows(allowed, result.best) }
-  claim if succeeds {
-    any evaluate<Value, Score>(candidate) returned found {
-      candidate == result.best and found == result.score
-    }
-  }
-
+  claim if succeeds { is_true_to_calls(result, allowed) }
   claim if succeeds {
     every evaluate<Value, Score>(_) returned found { not goal.prefers(found, result.score) }
   }
@@ -138,4 +138,30 @@ fn ending_of<Value: Owned + Equal + Copy, Score: Owned + Ordered + Copy>(
 ) -> Ending {
   if record.has_reached_target() { return :target_reached }
   if record.evaluations() == rows.count(record.space.sizes) { :all_scored } else { :budget_spent }
+}
+
+// The claims above use these. Each call of evaluate is one call of the scoring function.
+
+// The budget has room for one more call, and the candidate is allowed and hasn't been scored.
+spec fn may_score<Value: Owned + Equal + Copy, Score: Owned>(
+  candidate: [Value],
+  allowed: [List<Value>],
+  budget: Int,
+) -> Bool {
+  evaluate.calls.size < budget
+    and space.allows(allowed, candidate)
+    and evaluate never failed
+    and every evaluate<Value, Score>(earlier) returned _ { earlier != candidate }
+}
+
+// The outcome counts the calls, and has an allowed candidate with the score that it was given.
+spec fn is_true_to_calls<Value: Owned + Equal + Copy, Score: Owned + Ordered + Copy>(
+  outcome: Outcome<Value, Score>,
+  allowed: [List<Value>],
+) -> Bool {
+  outcome.evaluations == evaluate.calls.size
+    and space.allows(allowed, outcome.best)
+    and any evaluate<Value, Score>(candidate) returned found {
+      candidate == outcome.best and found == outcome.score
+    }
 }

@@ -114,7 +114,9 @@ pub spec fn Ledger.may_ask(self, candidate: [Value]) -> Bool {
     and space.allows(@space.values, candidate)
     and @recall(@space.row_of(candidate)) is none
     and evaluate never failed
-    and every evaluate<Value, Score>(earlier) returned _ { earlier != candidate }
+    and every evaluate<Value, Score>(earlier) returned _ {
+      @space.row_of(earlier) != @space.row_of(candidate)
+    }
 }
 
 // Whether self is what start became by recording the calls that have been made since.

@@ -24,6 +24,7 @@ pub fn run<Value: Owned + Equal + Copy, Score: Owned + Ordered + Copy, E>(
     invariant ledger.accounts_for_calls_since(old ledger)
     invariant pyramid.fits(ledger.space.sizes) and rank >= 0
 
+    spec spent = ledger.evaluations()
     row = rows.draw(ledger.space.sizes, edit rng)
 
     // A remembered score costs no budget, so the search would never end if it kept meeting those.
@@ -34,11 +35,16 @@ pub fn run<Value: Owned + Equal + Copy, Score: Owned + Ordered + Copy, E>(
     }
 
     found = ledger.score_of(row, score) else break
+    prove ledger.accounts_for_calls_since(old ledger)
     var current = Scored { row, score: found }
     moves.climb(edit current, edit ledger, edit rng, score)
+    prove ledger.accounts_for_calls_since(old ledger)
     if ledger.is_closed() { break }
     peaks.push(current.row)
     pyramid.ascend(current, edit ledger, edit rng, score)
+
+    // Every round spends some budget, so there can't be more rounds than that.
+    prove ledger.evaluations() > spent
   }
 
   Findings.new(pyramid.levels.flat_map(level => level.members), peaks, ledger.space.sizes.size)

@@ -22,6 +22,10 @@ pub type Space<Value: Owned + Equal + Copy> {
   claim @sizes.size == @values.size
   claim every position, listed in @values { @sizes[position] == listed.size and listed.size >= 1 }
   claim every listed in @values { has_no_repeats(listed) }
+  // None is NaN.
+  claim every listed in @values {
+    every value in listed { value == value }
+  }
 
 pub fn Space.new<Value: Owned + Equal + Copy>(allowed: [List<Value>]) -> Space<Value> {
   claim fails == allowed.any(listed => listed.is_empty() or listed.any(value => value != value))
@@ -47,6 +51,7 @@ pub fn Space.new<Value: Owned + Equal + Copy>(allowed: [List<Value>]) -> Space<V
 }
 
 fn without_repeats<Value: Owned + Equal + Copy>(listed: [Value]) -> List<Value> {
+  proved require every value in listed { value == value }
   claim has_no_repeats(result)
   claim every value in result { listed.has(value) }
   claim every value in listed { result.has(value) }
@@ -72,8 +77,19 @@ pub spec fn allows<Value: Exact + Equal>(allowed: [List<Value>], candidate: [Val
 
 // The row that stands for a candidate, with -1 for a value that isn't allowed.
 pub spec fn Space.row_of(self, candidate: [Value]) -> [Int] {
+  opaque
+
   range_list(0, min(candidate.size, @values.size))
     .map(position => @values[position].find(candidate[position]) else -1)
+}
+
+pub proof fn equal_candidates_share_a_row<Value: Owned + Equal + Copy>(
+  space: Space<Value>,
+  one: [Value],
+  other: [Value],
+) {
+  about space.row_of(one), space.row_of(other)
+  claim if one == other { space.row_of(one) == space.row_of(other) }
 }
 
 spec fn has_no_repeats<Value: Exact + Equal>(values: [Value]) -> Bool {

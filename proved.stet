@@ -1,0 +1,28 @@
+// This file is only here for its proofs, and the package's users can't import it.
+//
+// A generic function is proved for the types that it's called with, and a user's build proves it
+// again for theirs. These calls make sure that the proofs hold for the usual kinds of type.
+import random { Rng }
+import ./linkage { Outcome }
+
+pub type Setting = off | level(Int) | rate(F64) | named(Text)
+pub data Crashed {}
+
+pub fn with_floats(
+  allowed: [List<F64>],
+  budget: Int,
+  edit rng: Rng,
+  score: fn([F64]) -> F64,
+  target: F64?,
+) -> Outcome<F64, F64> {
+  linkage.maximize(allowed, budget, edit rng, score, target)
+}
+
+pub fn with_variants_and_tuples(
+  allowed: [List<Setting>],
+  budget: Int,
+  edit rng: Rng,
+  score: fn([Setting]) -> (Int, F64) fails Crashed,
+) -> Outcome<Setting, (Int, F64)> {
+  linkage.minimize(allowed, budget, edit rng, score)
+}
