@@ -20,13 +20,9 @@ pub fn climb<Value: Owned + Equal + Copy, Score: Owned + Ordered + Copy, E>(
 
   for position in rows.shuffled_indexes(current.row.size, edit rng) {
     invariant ledger.accounts_for_calls_since(old ledger) and ledger.vouches_for(current)
-    invariant not ledger.goal.prefers(old current.score, current.score)
 
     start = current.row[position]
     for choice in rows.shuffled_indexes(ledger.space.sizes[position], edit rng) {
-      invariant ledger.accounts_for_calls_since(old ledger) and ledger.vouches_for(current)
-      invariant not ledger.goal.prefers(old current.score, current.score)
-
       if ledger.is_closed() { return }
       if choice == start { continue }
       var trial = copy current.row
@@ -53,7 +49,6 @@ pub fn mix<Value: Owned + Equal + Copy, Score: Owned + Ordered + Copy, E>(
 
   for group in level.groups {
     invariant ledger.accounts_for_calls_since(old ledger) and ledger.vouches_for(current)
-    invariant not ledger.goal.prefers(old current.score, current.score)
 
     if ledger.is_closed() { return }
     donor = level.donor(current.row, group, edit rng) else continue

@@ -103,17 +103,6 @@ pub proof fn keys_differ(one: [Int], other: [Int], sizes: [Int]) {
   require fits(one, sizes), fits(other, sizes)
   claim if words_of(one, sizes) == words_of(other, sizes) { one == other }
 
-  left = packing(one, sizes)
-  right = packing(other, sizes)
-  prove if words_of(one, sizes) == words_of(other, sizes) {
-    left.words == right.words and left.word == right.word
-  } by {
-    prove words_of(one, sizes) == left.words + [left.word]
-      and words_of(other, sizes) == right.words + [right.word]
-    prove left.words == words_of(one, sizes)[..left.words.size]
-      and left.word == words_of(one, sizes)[left.words.size]
-  }
-
   packings_differ(one, other, sizes)
 }
 

@@ -22,7 +22,6 @@ pub fn run<Value: Owned + Equal + Copy, Score: Owned + Ordered + Copy, E>(
   var pyramid = Pyramid {}, peaks = List<Row>(), rank = 0
   while not ledger.is_closed() {
     invariant ledger.accounts_for_calls_since(old ledger)
-    invariant pyramid.fits(ledger.space.sizes) and rank >= 0
 
     spec spent = ledger.evaluations()
     row = rows.draw(ledger.space.sizes, edit rng)
