@@ -17,3 +17,11 @@
 5. The candidate that I get back is the best one that was scored, and comes with its own score.
 6. The search always ends, and leaves budget unspent only if it has reached my target or scored
    every candidate.
+
+## Other rules that a user would notice
+- A value that's listed twice at a position counts once. So do 0.0 and -0.0, since they're equal.
+- A change that leaves the score the same is kept, but of candidates that tie for best, the first
+  one that was scored is returned.
+- A row with no positions has one candidate, the empty one, which is scored once.
+- Bad arguments are refused before anything is scored.
+- Without a target, the search goes on after it has found the best candidate, since it can't know.
