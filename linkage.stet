@@ -68,12 +68,12 @@ pub fn maximize<Value: Owned + Equal + Copy, Score: Owned + Ordered + Copy, E>(
 ) -> Outcome<Value, Score> fails E | InvalidChoices | InvalidLimit | ScoreIsNan {
   claim before evaluate<Value, Score>(candidate) {
     may_score<Value, Score>(candidate, allowed, budget)
-  }
+  } except [score]
 
-  claim if succeeds { is_true_to_calls(result, allowed) }
+  claim if succeeds { is_true_to_calls(result, allowed) } except [score]
   claim if succeeds {
     every evaluate<Value, Score>(_) returned found { found <= result.score }
-  }
+  } except [score]
 
   optimize(:highest, allowed, budget, edit rng, score, target)
 }
@@ -88,12 +88,12 @@ pub fn minimize<Value: Owned + Equal + Copy, Score: Owned + Ordered + Copy, E>(
 ) -> Outcome<Value, Score> fails E | InvalidChoices | InvalidLimit | ScoreIsNan {
   claim before evaluate<Value, Score>(candidate) {
     may_score<Value, Score>(candidate, allowed, budget)
-  }
+  } except [score]
 
-  claim if succeeds { is_true_to_calls(result, allowed) }
+  claim if succeeds { is_true_to_calls(result, allowed) } except [score]
   claim if succeeds {
     every evaluate<Value, Score>(_) returned found { found >= result.score }
-  }
+  } except [score]
 
   optimize(:lowest, allowed, budget, edit rng, score, target)
 }
@@ -108,12 +108,12 @@ fn optimize<Value: Owned + Equal + Copy, Score: Owned + Ordered + Copy, E>(
 ) -> Outcome<Value, Score> fails E | InvalidChoices | InvalidLimit | ScoreIsNan {
   claim before evaluate<Value, Score>(candidate) {
     may_score<Value, Score>(candidate, allowed, budget)
-  }
+  } except [score]
 
-  claim if succeeds { is_true_to_calls(result, allowed) }
+  claim if succeeds { is_true_to_calls(result, allowed) } except [score]
   claim if succeeds {
     every evaluate<Value, Score>(_) returned found { not goal.prefers(found, result.score) }
-  }
+  } except [score]
 
   if budget < 1 { fail InvalidLimit.budget_below_one }
   if target != target { fail InvalidLimit.target_is_nan }
@@ -140,7 +140,9 @@ fn ending_of<Value: Owned + Equal + Copy, Score: Owned + Ordered + Copy>(
   if record.evaluations() == rows.count(record.space.sizes) { :all_scored } else { :budget_spent }
 }
 
-// The claims above use these. Each call of evaluate is one call of the scoring function.
+// The claims above use these. Each call of evaluate is one call of the scoring function. That
+// function may run a search of its own, and `except [score]` keeps that one's calls out of the
+// count.
 
 // The budget has room for one more call, and the candidate is allowed and hasn't been scored.
 spec fn may_score<Value: Owned + Equal + Copy, Score: Owned>(

@@ -26,3 +26,11 @@ pub fn with_variants_and_tuples(
 ) -> Outcome<Setting, (Int, F64)> {
   linkage.minimize(allowed, budget, edit rng, score)
 }
+
+// The scoring function runs a search of its own, with the same types as the outer one.
+pub fn with_a_nested_search(allowed: [List<Int>], budget: Int, edit rng: Rng) -> Outcome<Int, Int> {
+  linkage.maximize(allowed, budget, edit rng, outer => {
+    var inner_rng = random.new(1)
+    linkage.minimize(allowed, budget, edit inner_rng, inner => Int(inner == outer)).score
+  })
+}

@@ -70,8 +70,8 @@ pub fn Ledger.score_of<Value, Score, E>(
   score: fn([Value]) -> Score fails E,
 ) -> Score? fails E | ScoreIsNan {
   proved require rows.fits(row, @space.sizes)
-  claim before evaluate<Value, Score>(candidate) { (old self).may_ask(candidate) }
-  claim if succeeds { @accounts_for_calls_since(old self) }
+  claim before evaluate<Value, Score>(candidate) { (old self).may_ask(candidate) } except [score]
+  claim if succeeds { @accounts_for_calls_since(old self) } except [score]
   claim if succeeds { result == @recall(row) }
   claim if succeeds and not (old self).is_closed() { result is not none }
   claim if succeeds and not (old self).is_closed() and (old self).recall(row) is none {

@@ -13,8 +13,8 @@ pub fn climb<Value: Owned + Equal + Copy, Score: Owned + Ordered + Copy, E>(
   score: fn([Value]) -> Score fails E,
 ) fails E | ScoreIsNan {
   proved require ledger.vouches_for(current)
-  claim before evaluate<Value, Score>(candidate) { (old ledger).may_ask(candidate) }
-  claim if succeeds { ledger.accounts_for_calls_since(old ledger) }
+  claim before evaluate<Value, Score>(candidate) { (old ledger).may_ask(candidate) } except [score]
+  claim if succeeds { ledger.accounts_for_calls_since(old ledger) } except [score]
   claim if succeeds { ledger.vouches_for(current) }
   claim not ledger.goal.prefers(old current.score, current.score)
 
@@ -42,8 +42,8 @@ pub fn mix<Value: Owned + Equal + Copy, Score: Owned + Ordered + Copy, E>(
 ) fails E | ScoreIsNan {
   proved require ledger.vouches_for(current)
   proved require level.fits(ledger.space.sizes)
-  claim before evaluate<Value, Score>(candidate) { (old ledger).may_ask(candidate) }
-  claim if succeeds { ledger.accounts_for_calls_since(old ledger) }
+  claim before evaluate<Value, Score>(candidate) { (old ledger).may_ask(candidate) } except [score]
+  claim if succeeds { ledger.accounts_for_calls_since(old ledger) } except [score]
   claim if succeeds { ledger.vouches_for(current) }
   claim not ledger.goal.prefers(old current.score, current.score)
 
@@ -64,8 +64,8 @@ fn copy_group<Value: Owned + Equal + Copy, Score: Owned + Ordered + Copy, E>(
   score: fn([Value]) -> Score fails E,
 ) fails E | ScoreIsNan {
   proved require ledger.vouches_for(current) and rows.fits(donor, ledger.space.sizes)
-  claim before evaluate<Value, Score>(candidate) { (old ledger).may_ask(candidate) }
-  claim if succeeds { ledger.accounts_for_calls_since(old ledger) }
+  claim before evaluate<Value, Score>(candidate) { (old ledger).may_ask(candidate) } except [score]
+  claim if succeeds { ledger.accounts_for_calls_since(old ledger) } except [score]
   claim if succeeds { ledger.vouches_for(current) }
   claim not ledger.goal.prefers(old current.score, current.score)
 
@@ -96,8 +96,8 @@ fn keep_unless_worse<Value: Owned + Equal + Copy, Score: Owned + Ordered + Copy,
   score: fn([Value]) -> Score fails E,
 ) fails E | ScoreIsNan {
   proved require ledger.vouches_for(current) and rows.fits(trial, ledger.space.sizes)
-  claim before evaluate<Value, Score>(candidate) { (old ledger).may_ask(candidate) }
-  claim if succeeds { ledger.accounts_for_calls_since(old ledger) }
+  claim before evaluate<Value, Score>(candidate) { (old ledger).may_ask(candidate) } except [score]
+  claim if succeeds { ledger.accounts_for_calls_since(old ledger) } except [score]
   claim if succeeds { ledger.vouches_for(current) }
   claim not ledger.goal.prefers(old current.score, current.score)
   claim current.row == old current.row or current.row == old trial

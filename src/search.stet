@@ -16,8 +16,8 @@ pub fn run<Value: Owned + Equal + Copy, Score: Owned + Ordered + Copy, E>(
   edit rng: Rng,
   score: fn([Value]) -> Score fails E,
 ) -> Findings fails E | ScoreIsNan {
-  claim before evaluate<Value, Score>(candidate) { (old ledger).may_ask(candidate) }
-  claim if succeeds { ledger.accounts_for_calls_since(old ledger) }
+  claim before evaluate<Value, Score>(candidate) { (old ledger).may_ask(candidate) } except [score]
+  claim if succeeds { ledger.accounts_for_calls_since(old ledger) } except [score]
 
   var pyramid = Pyramid {}, peaks = List<Row>(), rank = 0
   while not ledger.is_closed() {
@@ -64,8 +64,8 @@ fn Pyramid.ascend<Value: Owned + Equal + Copy, Score: Owned + Ordered + Copy, E>
   score: fn([Value]) -> Score fails E,
 ) fails E | ScoreIsNan {
   proved require ledger.vouches_for(start) and @fits(ledger.space.sizes)
-  claim before evaluate<Value, Score>(candidate) { (old ledger).may_ask(candidate) }
-  claim if succeeds { ledger.accounts_for_calls_since(old ledger) }
+  claim before evaluate<Value, Score>(candidate) { (old ledger).may_ask(candidate) } except [score]
+  claim if succeeds { ledger.accounts_for_calls_since(old ledger) } except [score]
   claim if succeeds { @fits(ledger.space.sizes) }
 
   var current = start, height = 0
