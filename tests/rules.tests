@@ -1,43 +1,74 @@
 // The rules in NOTES.md, as a caller sees them.
 import linkage { Ending, ScoreIsNan }
 import random
+import ./problems { Direction, Problem, Search }
 
 type Digit = Int where 0 <= it <= 3
 type Budget = Int where 1 <= it <= 400
+type Width = Int where 8 <= it <= 100
 
 // A position's values, which may repeat.
 data Position { first: Digit, others: List<Digit> }
-data Problem { positions: List<Position>, seed: u32 } where positions.size <= 7
-
-fn Problem.allowed(self) -> List<List<Int>> {
-  @positions.map(position => [Int(position.first)] + position.others.map(Int))
-}
-
-// A rugged score with many ties, which is a sum over each pair of neighbors.
-fn Problem.score(self, candidate: [Int]) -> Int {
-  var total = 0
-  for at in 1..candidate.size {
-    var rng = random.stream(@seed, 16 * at + 4 * candidate[at - 1] + candidate[at])
-    total += rng.below(4)
-  }
-
-  total
-}
+type FewPositions = List<Position> where it.size <= 7
 
 test "every rule holds on any small problem" (
-  problem: Problem,
+  positions: FewPositions,
+  seed: u32,
   budget: Budget,
   target: Int?,
-  is_maximizing: Bool,
+  direction: Direction,
 ) {
-  allowed = problem.allowed()
-  var asked = List<List<Int>>(), rng = random.new(problem.seed)
-  outcome = if is_maximizing {
-    linkage.maximize(allowed, budget, edit rng, c => logged_score(problem, c, edit asked), target)
-  } else {
-    linkage.minimize(allowed, budget, edit rng, c => logged_score(problem, c, edit asked), target)
+  allowed = positions.map(position => [Int(position.first)] + position.others.map(Int))
+  _ = checked_search(Problem { allowed, seed }, direction, budget, target)
+}
+
+// These have the budget to climb a few times and mix, and the widest need more than a word for a
+// key.
+test "every rule holds on a wide problem, and a target only cuts its search short" (
+  width: Width,
+  seed: u32,
+  direction: Direction,
+) {
+  var rng = random.new(seed)
+  problem = problems.scattered(width, width, seed)
+  budget = width * (5 + rng.below(15))
+  whole = checked_search(problem, direction, budget, none)
+
+  // A generated Int would seldom be near the scores that occur.
+  target = problem.score(whole.asked[rng.below(whole.asked.size)]) + rng.below(3) - 1
+  expect whole.asked.starts_with(checked_search(problem, direction, budget, target).asked)
+}
+
+test "it's :all_scored just when the budget covers every candidate, and then none is better" (
+  width: Width,
+  seed: u32,
+  direction: Direction,
+) {
+  problem = problems.scattered(width, 6, seed)
+  candidates = every_candidate(problem.allowed)
+  budget = each(max(candidates.size - 1, 1), candidates.size, Int.max_value())
+  search = checked_search(problem, direction, budget, none)
+  expect (search.outcome.ending == :all_scored) == (budget >= candidates.size)
+  if search.outcome.ending == :all_scored {
+    scores = candidates.map(candidate => problem.score(candidate))
+    expect search.asked.sorted() == candidates.sorted()
+    expect search.outcome.score == if direction == :maximize { scores.max() } else { scores.min() }
+  }
+}
+
+fn every_candidate(allowed: [List<Int>]) -> List<List<Int>> {
+  var prefixes: List<List<Int>> = [[]]
+  for values in allowed {
+    prefixes = prefixes.flat_map(prefix => Set.of(values).map(value => prefix + [value]))
   }
 
+  prefixes
+}
+
+// Runs a search, and expects it to keep every rule.
+fn checked_search(problem: Problem, direction: Direction, budget: Int, target: Int?) -> Search {
+  search = problem.search(direction, budget, target, candidate => problem.score(candidate))
+  (allowed, asked, outcome) = (problem.allowed, search.asked, search.outcome)
   expect outcome.evaluations == asked.size and asked.size <= budget
   expect Set.of(asked).size == asked.size
   for candidate in asked {
@@ -45,25 +76,27 @@ test "every rule holds on any small problem" (
     for at, value in candidate { expect allowed[at].has(value) }
   }
 
-  sign = if is_maximizing { 1 } else { -1 }
+  sign = if direction == :maximize { 1 } else { -1 }
   expect outcome.best == asked.max_by(candidate => sign * problem.score(candidate))
   expect outcome.score == problem.score(outcome.best)
 
-  var candidates = 1
-  for values in allowed { candidates *= Set.of(values).size }
+  // This is none if there are more than an Int can count.
+  var candidates: Int? = 1
+  for values in allowed { candidates = candidates?.checked_mul(Set.of(values).size) }
   hit = asked.find_where(candidate => {
     score = problem.score(candidate)
-    target is some(goal) and if is_maximizing { score >= goal } else { score <= goal }
+    target is some(goal) and if direction == :maximize { score >= goal } else { score <= goal }
   })
 
   expected = match hit {
     some(at) => (Ending.target_reached, at + 1)
-    none if candidates <= budget => (Ending.all_scored, candidates)
-    none => (Ending.budget_spent, Int(budget))
+    none if candidates is some(count) and count <= budget => (Ending.all_scored, count)
+    none => (Ending.budget_spent, budget)
   }
 
   expect (outcome.ending, outcome.evaluations) == expected
   expect_sound_groups(outcome, allowed.size)
+  search
 }
 
 fn expect_sound_groups(outcome: linkage.Outcome<Int, Int>, width: Size) {
@@ -78,11 +111,6 @@ fn expect_sound_groups(outcome: linkage.Outcome<Int, Int>, width: Size) {
   expect outcome.tree.size == max(2 * width - 1, 0)
   for position in 0..width { expect outcome.tree[position].positions == [position] }
   expect outcome.tree.all(cluster => 0.0 <= cluster.strength <= 1.0)
-}
-
-fn logged_score(problem: Problem, candidate: [Int], edit asked: List<List<Int>>) -> Int {
-  asked.push(candidate)
-  problem.score(candidate)
 }
 
 fn bits(size: Size) -> List<List<Int>> { List.filled(size, [0, 1].list()) }
@@ -100,7 +128,7 @@ test "a row with no positions has one candidate" {
 }
 
 test "the same seed gives the same search" (seed: u8) {
-  problem = Problem { positions: [], seed }
+  problem = Problem { allowed: bits(12), seed }
   var first = random.new(seed), second = random.new(seed)
   expect linkage.maximize(bits(12), 200, edit first, c => problem.score(c))
     == linkage.maximize(bits(12), 200, edit second, c => problem.score(c))

@@ -1,0 +1,57 @@
+// Generated problems, and a way to search one that records what the search asked about.
+import linkage { Outcome }
+import random
+
+pub type Direction = maximize | minimize
+
+// Allowed values are digits, from 0 to 3.
+pub data Problem { allowed: List<List<Int>>, seed: u32 }
+
+// A rugged score with many ties, which is a sum over each pair of neighbors.
+pub fn Problem.score(self, candidate: [Int]) -> Int {
+  var total = 0
+  for at in 1..candidate.size {
+    var rng = random.stream(@seed, 16 * at + 4 * candidate[at - 1] + candidate[at])
+    total += rng.below(4)
+  }
+
+  total
+}
+
+// A problem with one value at each position, apart from `free` of them, which list two to five.
+// Those may repeat.
+pub fn scattered(width: Size, free: Size, seed: u32) -> Problem {
+  var rng = random.new(seed)
+  var allowed = List.filled_by(width, position => {
+    List.filled_by(if position < free { 2 + rng.below(4) } else { 1 }, _ => rng.below(4))
+  })
+
+  rng.shuffle(edit allowed)
+  Problem { allowed, seed }
+}
+
+// asked has the candidates that were scored, in order.
+pub data Search { outcome: Outcome<Int, Int>, asked: List<List<Int>> }
+
+pub fn Problem.search(
+  self,
+  direction: Direction,
+  budget: Int,
+  target: Int?,
+  score: fn([Int]) -> Int,
+) -> Search {
+  var asked = List<List<Int>>(), rng = random.new(@seed)
+  outcome = match direction {
+    :maximize =>
+      linkage.maximize(@allowed, budget, edit rng, c => logged(c, edit asked, score), target)
+    :minimize =>
+      linkage.minimize(@allowed, budget, edit rng, c => logged(c, edit asked, score), target)
+  }
+
+  Search { outcome, asked }
+}
+
+fn logged(candidate: [Int], edit asked: List<List<Int>>, score: fn([Int]) -> Int) -> Int {
+  asked.push(candidate)
+  score(candidate)
+}
