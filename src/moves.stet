@@ -32,28 +32,34 @@ pub fn climb<Value: Owned + Equal + Copy, Score: Owned + Ordered + Copy, E>(
   }
 }
 
-// Tries to copy each of a level's groups from one of its members.
+// Tries to copy each of a level's groups from one of its members. Returns whether the row improved.
 pub fn mix<Value: Owned + Equal + Copy, Score: Owned + Ordered + Copy, E>(
   edit current: Scored<Score>,
   level: Level,
   edit ledger: Ledger<Value, Score>,
   edit rng: Rng,
   score: fn([Value]) -> Score fails E,
-) fails E | ScoreIsNan {
+) -> Bool fails E | ScoreIsNan {
   proved require ledger.vouches_for(current)
   proved require level.fits(ledger.space.sizes)
   claim before evaluate<Value, Score>(candidate) { (old ledger).may_ask(candidate) } except [score]
   claim if succeeds { ledger.accounts_for_calls_since(old ledger) } except [score]
   claim if succeeds { ledger.vouches_for(current) }
   claim not ledger.goal.prefers(old current.score, current.score)
+  claim if succeeds {
+    result == ledger.goal.prefers(current.score, old current.score)
+  }
 
+  before = current.score
   for group in level.groups {
     invariant ledger.accounts_for_calls_since(old ledger) and ledger.vouches_for(current)
 
-    if ledger.is_closed() { return }
+    if ledger.is_closed() { break }
     donor = level.donor(current.row, group, edit rng) else continue
     copy_group(edit current, donor, group, edit ledger, score)
   }
+
+  ledger.goal.prefers(current.score, before)
 }
 
 fn copy_group<Value: Owned + Equal + Copy, Score: Owned + Ordered + Copy, E>(

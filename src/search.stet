@@ -68,18 +68,24 @@ fn Pyramid.ascend<Value: Owned + Equal + Copy, Score: Owned + Ordered + Copy, E>
   claim if succeeds { ledger.accounts_for_calls_since(old ledger) } except [score]
   claim if succeeds { @fits(ledger.space.sizes) }
 
+  // A row is offered to a higher level when the one below has improved it, and at no other time.
+  claim before Pyramid.admit(_, height, _, _, _) {
+    height == moves.mix.calls.size and (height == 0 or last moves.mix returned true)
+  } except [score]
+
+  claim if succeeds {
+    Pyramid.admit.calls.size == 1 + moves.mix.calls.count(call => call.result == true)
+  } except [score]
+
   var current = start, height = 0
   @admit(0, current.row, ledger.space.sizes, edit rng)
   while height < @levels.size and not ledger.is_closed() {
     invariant ledger.accounts_for_calls_since(old ledger) and ledger.vouches_for(current)
     invariant @fits(ledger.space.sizes)
 
-    before = current.score
-    moves.mix(edit current, @levels[height], edit ledger, edit rng, score)
+    has_improved = moves.mix(edit current, @levels[height], edit ledger, edit rng, score)
     height += 1
-    if ledger.goal.prefers(current.score, before) {
-      @admit(height, current.row, ledger.space.sizes, edit rng)
-    }
+    if has_improved { @admit(height, current.row, ledger.space.sizes, edit rng) }
   }
 }
 

@@ -1,0 +1,41 @@
+import random
+import ./ledger { Goal }
+import ./space { Space }
+
+fn switches(width: Size, goal: Goal, budget: Int) -> Ledger<Int, Int> {
+  Ledger.new(Space<Int>.new(List.filled(width, [0, 1].list())), goal, budget, none)
+}
+
+test "a row joins the level above only if mixing made it better" {
+  (goal, slope, is_promoted) = each(
+    (Goal.highest, 1, true),
+    (Goal.highest, 0, false),
+    (Goal.highest, -1, false),
+    (Goal.lowest, 1, false),
+    (Goal.lowest, 0, false),
+    (Goal.lowest, -1, true),
+  )
+
+  // It takes a group from each of two donors to make a new row, and a draw may miss one of them.
+  var promoted = Set<Row>(), rng = random.new(1)
+  for _ in 0..20 {
+    var ledger = switches(4, goal, 16), pyramid = Pyramid {}
+    pyramid.admit(0, [1, 1, 0, 0], ledger.space.sizes, edit rng)
+    pyramid.admit(0, [0, 0, 1, 1], ledger.space.sizes, edit rng)
+    start = Scored { row: [0, 0, 0, 0], score: 0 }
+    pyramid.ascend(start, edit ledger, edit rng, candidate => slope * candidate.sum())
+    expect pyramid.levels[0].members == [[1, 1, 0, 0], [0, 0, 1, 1], [0, 0, 0, 0]]
+    promoted.extend(pyramid.levels[1..].flat_map(level => level.members))
+  }
+
+  expect promoted.keys() == if is_promoted { [[1, 1, 1, 1].list()].list() } else { List<Row>() }
+}
+
+test "no row is in the pyramid twice, even at another level" {
+  var pyramid = Pyramid {}, rng = random.new(1)
+  for (height, choice) in [(0, 0), (0, 0), (1, 0), (1, 1), (0, 1), (0, 2)] {
+    pyramid.admit(height, [choice], [3], edit rng)
+  }
+
+  expect pyramid.levels.map(level => level.members.flatten()) == [[0, 2].list(), [1].list()]
+}
