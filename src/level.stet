@@ -23,6 +23,11 @@ pub spec fn Level.fits(self, sizes: [Int]) -> Bool {
 pub fn Level.add(edit self, take row: Row, edit rng: Rng) {
   claim @members == old @members + [old row]
 
+  // The groups stay as they were, or are those of a tree that was just built.
+  claim before Sample.new(sampled, _) { sampled == old @members + [old row] }
+  claim @groups == old @groups
+    or any tree.build(_, _) returned clusters { are_groups_of(@groups, clusters) }
+
   width = row.size
   @members.push(row)
 
@@ -38,8 +43,14 @@ pub fn Level.add(edit self, take row: Row, edit rng: Rng) {
 // Leaves out the root, which would only turn a row into its donor, and the parts of a cluster whose
 // positions always go together, since copying those would only break it.
 fn groups_to_copy(clusters: [Cluster]) -> List<List<Int>> {
+  claim are_groups_of(result, clusters)
+
   var is_inseparable = List.filled(clusters.size, false)
-  for cluster in clusters {
+  for done, cluster in clusters {
+    invariant every place, is_set in is_inseparable {
+      if is_set { clusters[..done].any(parent => binds(parent, place)) }
+    }
+
     if cluster.strength == 1.0 and cluster.parts is some((left, right)) {
       is_inseparable[left] = true
       is_inseparable[right] = true
@@ -48,11 +59,31 @@ fn groups_to_copy(clusters: [Cluster]) -> List<List<Int>> {
 
   var groups = List<List<Int>>()
   for place in 0..clusters.size - 1 {
+    invariant groups.all(group => clusters[..place].any(cluster => cluster.positions == group))
+    invariant every earlier in 0..place {
+      is_inseparable[earlier] or groups.has(clusters[earlier].positions)
+    }
+
     if not is_inseparable[place] { groups.push(clusters[place].positions) }
   }
 
   groups.sort_by(group => group.size)
   groups
+}
+
+// Each group is a whole cluster, and a cluster below the root is only left out if it's inseparable.
+spec fn are_groups_of(groups: [List<Int>], clusters: [Cluster]) -> Bool {
+  below_root = clusters[..max(clusters.size - 1, 0)]
+  groups.all(group => below_root.any(cluster => cluster.positions == group))
+    and every place, cluster in below_root {
+      groups.has(cluster.positions) or clusters.any(parent => binds(parent, place))
+    }
+}
+
+spec fn binds(parent: Cluster, place: Int) -> Bool {
+  parent.strength == 1.0
+    and parent.parts is some((left, right))
+    and (place == left or place == right)
 }
 
 // Returns a random member that differs from the row somewhere in the group, if it finds one.

@@ -32,3 +32,16 @@ test "a donor differs from the row within the group" {
   )
   expect donors.keys() == [[0, 1, 0]]
 }
+
+test "every cluster is a group, smallest first, but for the root and the parts of a perfect link" {
+  singles = List.filled_by(5, position => Cluster { positions: [position] })
+  joins: List<Cluster> = [
+    Cluster { positions: [0, 1], parts: (0, 1), strength: 1.0 },
+    Cluster { positions: [0, 1, 2], parts: (5, 2), strength: 0.99 },
+    Cluster { positions: [3, 4], parts: (3, 4), strength: 0.5 },
+    Cluster { positions: [0, 1, 2, 3, 4], parts: (6, 7), strength: 0.1 },
+  ]
+
+  expected: List<List<Int>> = [[2], [3], [4], [0, 1], [3, 4], [0, 1, 2]]
+  expect groups_to_copy(singles + joins) == expected
+}

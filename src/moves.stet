@@ -50,8 +50,28 @@ pub fn mix<Value: Owned + Equal + Copy, Score: Owned + Ordered + Copy, E>(
     result == ledger.goal.prefers(current.score, old current.score)
   }
 
+  // Each learned group gets its turn until the ledger closes, and is copied if it has a donor.
+  claim before Level.donor(_, _, group, _) {
+    level.groups.get(Level.donor.calls.size) is some(learned) and group == learned
+  } except [score]
+
+  claim if succeeds and not ledger.is_closed() {
+    Level.donor.calls.size == level.groups.size
+      and copy_group.calls.size == Level.donor.calls.count(call => call.result is some(some(_)))
+  } except [score]
+
+  // What's copied is the whole of that group, from a member, and nothing else is tried.
+  claim before copy_group<Value, Score>(_, donor, group, _, _) {
+    level.groups.get(Level.donor.calls.size - 1) is some(learned)
+      and group == learned
+      and level.members.has(donor)
+  } except [score]
+
+  claim never uses Ledger.score_of except [copy_group, score]
+
   before = current.score
-  for group in level.groups {
+  for done, group in level.groups {
+    invariant Level.donor.calls.size == done
     invariant ledger.accounts_for_calls_since(old ledger) and ledger.vouches_for(current)
 
     if ledger.is_closed() { break }

@@ -48,3 +48,25 @@ test "a copy that there's no budget to score isn't kept" {
   copy_group(edit current, [2, 2, 2, 2], [0], edit ledger, _ => 9)
   expect current == Scored { row: [0, 0, 0, 0], score: 5 }
 }
+
+type GroupSize = Int where 1 <= it <= 40
+
+// Even positions go together, and so do odd ones. Only a whole group of ones is worth anything.
+test "mixing copies the groups that the level learned, whatever their size" (size: GroupSize) {
+  (goal, sign) = each((Goal.highest, 1), (Goal.lowest, -1))
+  var level = Level.new(), rng = random.new(size)
+  for (even, odd) in [(1, 0), (0, 1)] + [(1, 1)].repeat(20) {
+    level.add([even, odd].repeat(size), edit rng)
+  }
+
+  space = Space<Int>.new(List.filled(2 * size, [0, 1].list()))
+  var ledger = Ledger<Int, Int>.new(space, goal, 100, none), asked = List<Row>()
+  var current = Scored { row: List.filled(2 * size, 0), score: 0 }
+  has_improved = mix(edit current, level, edit ledger, edit rng, candidate => {
+    asked.push(candidate)
+    sign * (candidate.sum() / size)
+  })
+
+  expect asked.size == 2 and [[1, 0].repeat(size), [0, 1].repeat(size)].has(asked[0])
+  expect has_improved and current == Scored { row: List.filled(2 * size, 1), score: 2 * sign }
+}

@@ -39,6 +39,13 @@ test "it solves traps that changing one position at a time can't" {
   expect outcome.ending == :target_reached and outcome.best == List.filled(count * size, values - 1)
 }
 
+test "it solves traps of eight positions, where copying any less than a block does harm" {
+  var rng = random.new(each(0..4))
+  blocks = hidden_blocks(5, 8, edit rng)
+  outcome = linkage.maximize(digits(40, 2), 30_000, edit rng, c => traps(c, blocks, 1), 40)
+  expect outcome.ending == :target_reached
+}
+
 test "it minimizes just as well" {
   var rng = random.new(each(0..4))
   blocks = hidden_blocks(8, 5, edit rng)
