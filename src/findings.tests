@@ -42,3 +42,48 @@ test "chance seldom passes for a group" {
 
   expect false_alarms <= 1
 }
+
+test "the tree is learned from the members, whatever the peaks show" {
+  members: List<Row> = [[0, 0, 0, 0], [0, 0, 1, 1], [1, 1, 0, 0], [1, 1, 1, 1]]
+  peaks: List<Row> = [[0, 0, 0, 0], [0, 1, 0, 1], [1, 0, 1, 0], [1, 1, 1, 1]]
+  findings = Findings.new(members.repeat(10), peaks.repeat(10), 4)
+  expect findings.tree[4..6].map(cluster => cluster.positions).sorted() == [[0, 1], [2, 3]]
+  expect findings.groups == [[0, 1], [2, 3]] and findings.confirmed.is_empty()
+}
+
+// n rows in which two switches agree give n ln 2 - 1 of evidence. That has to exceed ln 100 if they
+// are the only pair, and ln 1000 if they're one pair of ten.
+test "either sample can show a group, but only the peaks confirm it" {
+  (width, enough) = each((2, 10), (5, 12))
+  (members, peaks) = (each(enough - 2, enough), each(enough - 2, enough))
+  two_rows = [0, 1].map(choice => [choice, choice].list() + List.filled(width - 2, 0))
+  findings = Findings.new(two_rows.repeat(members / 2), two_rows.repeat(peaks / 2), width)
+  expect findings.groups.flatten() == if max(members, peaks) == enough { [0, 1].list() } else { [] }
+  expect findings.confirmed.flatten() == if peaks == enough { [0, 1].list() } else { [] }
+}
+
+type Width = Int where 0 <= it <= 9
+
+// The slow way, which tries every set of joins that have no position in common.
+test "no other choice of eligible clusters stands out more" (width: Width, seed: u32, barred: u8) {
+  var rng = random.new(seed)
+  clusters = tree.build(List.filled_by(width, position => position), (_, _) => rng.float())
+  var choices: List<List<Int>> = [[]]
+  for place in width..clusters.size {
+    if (barred >> (place - width)) & 1 == 1 { continue }
+    apart = choices.filter(choice => choice.all(other => {
+      not clusters[other].positions.any(position => clusters[place].positions.has(position))
+    }))
+
+    choices += apart.map(choice => choice + [place])
+  }
+
+  expect distinct_clusters(clusters, place => (barred >> (place - width)) & 1 == 0).sorted()
+    == choices.max_by(choice => choice.sum(place => plain_worth(clusters, place)))
+}
+
+fn plain_worth(clusters: [Cluster], place: Int) -> F64 {
+  own = clusters[place]
+  parent = clusters[place + 1..].first_where(later => later.positions.has(own.positions[0]))
+  F64(own.positions.size) * (own.strength - (parent?.strength else 0.0))
+}

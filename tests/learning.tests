@@ -92,3 +92,18 @@ test "it reports the blocks of a problem that has only four peaks" {
   outcome = linkage.maximize(digits(10, 2), 1024, edit rng, c => traps(c, blocks, 1))
   expect outcome.groups == blocks
 }
+
+// A climb seldom completes such a block, so the peaks show next to nothing of it. Only mixing does.
+test "blocks that only mixing shows are in the tree and the groups, but aren't confirmed" {
+  var rng = random.new(each(0..3))
+  blocks = hidden_blocks(10, 4, edit rng)
+  outcome = linkage.maximize(
+    digits(40, 2),
+    50_000,
+    edit rng,
+    c => blocks.count(block => block.all(at => c[at] == 1)),
+  )
+  expect blocks.all(block => outcome.tree.any(cluster => cluster.positions == block))
+  expect blocks.any(block => outcome.groups.has(block))
+  expect outcome.confirmed_groups.is_empty()
+}

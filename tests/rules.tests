@@ -1,5 +1,5 @@
 // The rules in NOTES.md, as a caller sees them.
-import linkage { Ending, ScoreIsNan }
+import linkage { Cluster, Ending, ScoreIsNan }
 import random
 import ./problems { Direction, Problem, Search }
 
@@ -109,7 +109,21 @@ fn expect_sound_groups(outcome: linkage.Outcome<Int, Int>, width: Size) {
 
   expect outcome.confirmed_groups.all(group => outcome.groups.has(group))
   expect outcome.tree.size == max(2 * width - 1, 0)
-  for position in 0..width { expect outcome.tree[position].positions == [position] }
+  for position in 0..width {
+    expect outcome.tree[position] == Cluster { positions: [position] }
+  }
+
+  // Each cluster but the last is a part of exactly one join.
+  var used = List<Int>()
+  for place in width..outcome.tree.size {
+    (left, right) = outcome.tree[place].parts else panic("a join has parts")
+    expect left < place and right < place
+    expect outcome.tree[place].positions
+      == (outcome.tree[left].positions + outcome.tree[right].positions).sorted()
+    used.extend([left, right])
+  }
+
+  expect used.sorted() == List.filled_by(max(outcome.tree.size - 1, 0), place => place)
   expect outcome.tree.all(cluster => 0.0 <= cluster.strength <= 1.0)
 }
 
