@@ -4,7 +4,7 @@
 pub module
 
 import random { Rng }
-import ./src/ledger { Goal, Ledger, evaluate }
+import ./src/ledger { Goal, Ledger, evaluate, has_scoring_failed }
 import ./src/rows
 import ./src/search
 import ./src/space { Space }
@@ -67,13 +67,26 @@ pub fn maximize<Value: Owned + Equal + Copy, Score: Owned + Ordered + Copy, E>(
   target: Score? = none,
 ) -> Outcome<Value, Score> fails E | InvalidChoices | InvalidLimit | ScoreIsNan {
   claim before evaluate<Value, Score>(candidate) {
-    may_score<Value, Score>(candidate, allowed, budget)
+    may_score<Value, Score>(candidate, allowed, budget, target)
   } except [score]
 
+  claim fails
+    == (not is_valid(allowed, budget, target) or has_scoring_failed<Value, Score>()) except [score]
   claim if succeeds { is_true_to_calls(result, allowed) } except [score]
   claim if succeeds {
     every evaluate<Value, Score>(_) returned found { found <= result.score }
   } except [score]
+
+  // It stops at the first score that meets the target, and says so.
+  claim before evaluate<Value, Score>(_) {
+    if target is some(wanted) {
+      every evaluate<Value, Score>(_) returned found { found < wanted }
+    }
+  } except [score]
+
+  claim if succeeds {
+    (result.ending == :target_reached) == (target is some(wanted) and result.score >= wanted)
+  }
 
   optimize(:highest, allowed, budget, edit rng, score, target)
 }
@@ -87,13 +100,26 @@ pub fn minimize<Value: Owned + Equal + Copy, Score: Owned + Ordered + Copy, E>(
   target: Score? = none,
 ) -> Outcome<Value, Score> fails E | InvalidChoices | InvalidLimit | ScoreIsNan {
   claim before evaluate<Value, Score>(candidate) {
-    may_score<Value, Score>(candidate, allowed, budget)
+    may_score<Value, Score>(candidate, allowed, budget, target)
   } except [score]
 
+  claim fails
+    == (not is_valid(allowed, budget, target) or has_scoring_failed<Value, Score>()) except [score]
   claim if succeeds { is_true_to_calls(result, allowed) } except [score]
   claim if succeeds {
     every evaluate<Value, Score>(_) returned found { found >= result.score }
   } except [score]
+
+  // It stops at the first score that meets the target, and says so.
+  claim before evaluate<Value, Score>(_) {
+    if target is some(wanted) {
+      every evaluate<Value, Score>(_) returned found { found > wanted }
+    }
+  } except [score]
+
+  claim if succeeds {
+    (result.ending == :target_reached) == (target is some(wanted) and result.score <= wanted)
+  }
 
   optimize(:lowest, allowed, budget, edit rng, score, target)
 }
@@ -107,13 +133,27 @@ fn optimize<Value: Owned + Equal + Copy, Score: Owned + Ordered + Copy, E>(
   target: Score?,
 ) -> Outcome<Value, Score> fails E | InvalidChoices | InvalidLimit | ScoreIsNan {
   claim before evaluate<Value, Score>(candidate) {
-    may_score<Value, Score>(candidate, allowed, budget)
+    may_score<Value, Score>(candidate, allowed, budget, target)
   } except [score]
 
+  claim fails
+    == (not is_valid(allowed, budget, target) or has_scoring_failed<Value, Score>()) except [score]
   claim if succeeds { is_true_to_calls(result, allowed) } except [score]
   claim if succeeds {
     every evaluate<Value, Score>(_) returned found { not goal.prefers(found, result.score) }
   } except [score]
+
+  // It stops at the first score that meets the target, and says so.
+  claim before evaluate<Value, Score>(_) {
+    if target is some(wanted) {
+      every evaluate<Value, Score>(_) returned found { goal.prefers(wanted, found) }
+    }
+  } except [score]
+
+  claim if succeeds {
+    (result.ending == :target_reached)
+      == (target is some(wanted) and not goal.prefers(wanted, result.score))
+  }
 
   if budget < 1 { fail InvalidLimit.budget_below_one }
   if target != target { fail InvalidLimit.target_is_nan }
@@ -144,15 +184,28 @@ fn ending_of<Value: Owned + Equal + Copy, Score: Owned + Ordered + Copy>(
 // function may run a search of its own, and `except [score]` keeps that one's calls out of the
 // count.
 
-// The budget has room for one more call, and the candidate is allowed and hasn't been scored.
-spec fn may_score<Value: Owned + Equal + Copy, Score: Owned>(
+spec fn is_valid<Value: Owned + Equal + Copy, Score: Owned + Ordered>(
+  allowed: [List<Value>],
+  budget: Int,
+  target: Score?,
+) -> Bool {
+  budget >= 1 and target == target and every listed in allowed {
+    listed.size >= 1 and every value in listed { value == value }
+  }
+}
+
+// Nothing has gone wrong, the budget has room for one more call, and the candidate is allowed and
+// hasn't been scored.
+spec fn may_score<Value: Owned + Equal + Copy, Score: Owned + Ordered>(
   candidate: [Value],
   allowed: [List<Value>],
   budget: Int,
+  target: Score?,
 ) -> Bool {
-  evaluate.calls.size < budget
+  is_valid(allowed, budget, target)
+    and not has_scoring_failed<Value, Score>()
+    and evaluate.calls.size < budget
     and space.allows(allowed, candidate)
-    and evaluate never failed
     and every evaluate<Value, Score>(earlier) returned _ { earlier != candidate }
 }
 

@@ -72,6 +72,7 @@ pub fn Ledger.score_of<Value, Score, E>(
   proved require rows.fits(row, @space.sizes)
   claim before evaluate<Value, Score>(candidate) { (old self).may_ask(candidate) } except [score]
   claim if succeeds { @accounts_for_calls_since(old self) } except [score]
+  claim if fails { has_scoring_failed<Value, Score>() } except [score]
   claim if succeeds { result == @recall(row) }
   claim if succeeds and not (old self).is_closed() { result is not none }
   claim if succeeds and not (old self).is_closed() and (old self).recall(row) is none {
@@ -108,14 +109,21 @@ pub spec fn Ledger.vouches_for(self, scored: Scored<Score>) -> Bool {
   rows.fits(scored.row, @space.sizes) and @recall(scored.row) == scored.score
 }
 
+// Whether the scoring function has failed or returned NaN.
+pub spec fn has_scoring_failed<Value: Owned, Score: Owned + Ordered>() -> Bool {
+  evaluate failed or any evaluate<Value, Score>(_) returned found { found != found }
+}
+
 // Whether the scoring function may be given this candidate next, in a step that began with self.
 pub spec fn Ledger.may_ask(self, candidate: [Value]) -> Bool {
   @scores.size + evaluate.calls.size < @budget
     and space.allows(@space.values, candidate)
     and @recall(@space.row_of(candidate)) is none
-    and evaluate never failed
-    and every evaluate<Value, Score>(earlier) returned _ {
+    and not @has_reached_target()
+    and not has_scoring_failed<Value, Score>()
+    and every evaluate<Value, Score>(earlier) returned found {
       @space.row_of(earlier) != @space.row_of(candidate)
+        and if @target is some(target) { @goal.prefers(target, found) }
     }
 }
 

@@ -1,6 +1,6 @@
 // The ways in which a search changes a row. None of them leaves it with a worse score.
 import random { Rng }
-import ./ledger { Ledger, ScoreIsNan, Scored, evaluate }
+import ./ledger { Ledger, ScoreIsNan, Scored, evaluate, has_scoring_failed }
 import ./level { Level }
 import ./rows { Row }
 
@@ -15,6 +15,7 @@ pub fn climb<Value: Owned + Equal + Copy, Score: Owned + Ordered + Copy, E>(
   proved require ledger.vouches_for(current)
   claim before evaluate<Value, Score>(candidate) { (old ledger).may_ask(candidate) } except [score]
   claim if succeeds { ledger.accounts_for_calls_since(old ledger) } except [score]
+  claim if fails { has_scoring_failed<Value, Score>() } except [score]
   claim if succeeds { ledger.vouches_for(current) }
   claim not ledger.goal.prefers(old current.score, current.score)
 
@@ -44,6 +45,7 @@ pub fn mix<Value: Owned + Equal + Copy, Score: Owned + Ordered + Copy, E>(
   proved require level.fits(ledger.space.sizes)
   claim before evaluate<Value, Score>(candidate) { (old ledger).may_ask(candidate) } except [score]
   claim if succeeds { ledger.accounts_for_calls_since(old ledger) } except [score]
+  claim if fails { has_scoring_failed<Value, Score>() } except [score]
   claim if succeeds { ledger.vouches_for(current) }
   claim not ledger.goal.prefers(old current.score, current.score)
   claim if succeeds {
@@ -92,6 +94,7 @@ fn copy_group<Value: Owned + Equal + Copy, Score: Owned + Ordered + Copy, E>(
   proved require ledger.vouches_for(current) and rows.fits(donor, ledger.space.sizes)
   claim before evaluate<Value, Score>(candidate) { (old ledger).may_ask(candidate) } except [score]
   claim if succeeds { ledger.accounts_for_calls_since(old ledger) } except [score]
+  claim if fails { has_scoring_failed<Value, Score>() } except [score]
   claim if succeeds { ledger.vouches_for(current) }
   claim not ledger.goal.prefers(old current.score, current.score)
 
@@ -124,6 +127,7 @@ fn keep_unless_worse<Value: Owned + Equal + Copy, Score: Owned + Ordered + Copy,
   proved require ledger.vouches_for(current) and rows.fits(trial, ledger.space.sizes)
   claim before evaluate<Value, Score>(candidate) { (old ledger).may_ask(candidate) } except [score]
   claim if succeeds { ledger.accounts_for_calls_since(old ledger) } except [score]
+  claim if fails { has_scoring_failed<Value, Score>() } except [score]
   claim if succeeds { ledger.vouches_for(current) }
   claim not ledger.goal.prefers(old current.score, current.score)
   claim current.row == old current.row or current.row == old trial

@@ -5,7 +5,7 @@
 // The pyramid grows for as long as the search runs, so nobody has to choose a population's size.
 import random { Rng }
 import ./findings { Findings }
-import ./ledger { Ledger, ScoreIsNan, Scored, evaluate }
+import ./ledger { Ledger, ScoreIsNan, Scored, evaluate, has_scoring_failed }
 import ./level { Level }
 import ./moves
 import ./rows { Row }
@@ -18,6 +18,7 @@ pub fn run<Value: Owned + Equal + Copy, Score: Owned + Ordered + Copy, E>(
 ) -> Findings fails E | ScoreIsNan {
   claim before evaluate<Value, Score>(candidate) { (old ledger).may_ask(candidate) } except [score]
   claim if succeeds { ledger.accounts_for_calls_since(old ledger) } except [score]
+  claim if fails { has_scoring_failed<Value, Score>() } except [score]
 
   var pyramid = Pyramid {}, peaks = List<Row>(), rank = 0
   while not ledger.is_closed() {
@@ -66,6 +67,7 @@ fn Pyramid.ascend<Value: Owned + Equal + Copy, Score: Owned + Ordered + Copy, E>
   proved require ledger.vouches_for(start) and @fits(ledger.space.sizes)
   claim before evaluate<Value, Score>(candidate) { (old ledger).may_ask(candidate) } except [score]
   claim if succeeds { ledger.accounts_for_calls_since(old ledger) } except [score]
+  claim if fails { has_scoring_failed<Value, Score>() } except [score]
   claim if succeeds { @fits(ledger.space.sizes) }
 
   // A row is offered to a higher level when the one below has improved it, and at no other time.
