@@ -2,6 +2,8 @@
 // the values that are allowed there. In this module, sizes says how many each position has.
 import random { Rng }
 
+part proofs/rows
+
 pub type Row = List<Int>
 
 pub spec fn fits(row: [Int], sizes: [Int]) -> Bool {
@@ -10,8 +12,14 @@ pub spec fn fits(row: [Int], sizes: [Int]) -> Bool {
 
 // Returns how many rows there are, or the largest Int if there are more, which no search gets near.
 pub fn count(sizes: [Int]) -> Int {
+  claim if are_sizes(sizes) { result == min(product_of(sizes), Int.max_value()) }
+
   var product = 1
-  for size in sizes {
+  for position, size in sizes {
+    invariant if are_sizes(sizes) {
+      product >= 1 and product * product_of(sizes[position..]) == product_of(sizes)
+    }
+
     product = product.checked_mul(size) else return Int.max_value()
   }
 
@@ -22,10 +30,12 @@ pub fn count(sizes: [Int]) -> Int {
 pub fn at_rank(sizes: [Int], rank: Int) -> Row {
   proved require rank >= 0 and every size in sizes { size >= 1 }
   claim fits(result, sizes)
+  claim result == row_at(sizes, rank)
 
   var row = Row(), rest = rank
   for position, size in sizes {
     invariant rest >= 0 and fits(row, sizes[..position])
+    invariant row + row_at(sizes[position..], rest) == row_at(sizes, rank)
 
     row.push(rest % size)
     rest /= size
@@ -98,23 +108,30 @@ spec fn packing(row: [Int], sizes: [Int]) -> Packing {
   }
 }
 
-// A row is never given another row's score from memory.
-pub proof fn keys_differ(one: [Int], other: [Int], sizes: [Int]) {
-  require fits(one, sizes), fits(other, sizes)
-  claim if words_of(one, sizes) == words_of(other, sizes) { one == other }
+// The key of each row, in order of rank.
+pub spec fn all_keys(sizes: [Int]) -> [[Int]] {
+  opaque
 
-  packings_differ(one, other, sizes)
+  claim result.size == product_of(sizes)
+
+  range_list(0, product_of(sizes)).map(rank => key_of(row_at(sizes, rank), sizes))
 }
 
-proof fn packings_differ(one: [Int], other: [Int], sizes: [Int]) {
-  require one.size == other.size, one.size <= sizes.size
-  require every at in 0..one.size { 0 <= one[at] < sizes[at] and 0 <= other[at] < sizes[at] }
-  claim packing(one, sizes).span == packing(other, sizes).span
-  claim if packing(one, sizes) == packing(other, sizes) { one == other }
+// Whether each position has a choice, and no more of them than a list can hold.
+pub spec fn are_sizes(sizes: [Int]) -> Bool {
+  sizes.size <= 1 << 48 and every size in sizes { 1 <= size <= Int.max_value() }
+}
 
-  if one.size > 0 {
-    packings_differ(one[..one.size - 1], other[..one.size - 1], sizes)
-  }
+pub spec fn product_of(sizes: [Int]) -> Int {
+  claim result >= 1
+
+  first = sizes.first() else return 1
+  max(first, 1) * product_of(sizes[1..])
+}
+
+pub spec fn row_at(sizes: [Int], rank: Int) -> [Int] {
+  first = sizes.first() else return []
+  [rank % max(first, 1)] + row_at(sizes[1..], rank / max(first, 1))
 }
 
 pub fn shuffled_indexes(size: Int, edit rng: Rng) -> List<Int> {
