@@ -5,7 +5,6 @@ pub module
 
 import random { Rng }
 import ./src/ledger { Goal, Ledger, evaluate, has_scoring_failed }
-import ./src/rows
 import ./src/search
 import ./src/space { Space }
 import ./src/tree
@@ -73,6 +72,7 @@ pub fn maximize<Value: Owned + Equal + Copy, Score: Owned + Ordered + Copy, E>(
   claim fails
     == (not is_valid(allowed, budget, target) or has_scoring_failed<Value, Score>()) except [score]
   claim if succeeds { is_true_to_calls(result, allowed) } except [score]
+  claim if succeeds { is_true_to_ending(result, allowed, budget) } except [score]
   claim if succeeds {
     every evaluate<Value, Score>(_) returned found { found <= result.score }
   } except [score]
@@ -106,6 +106,7 @@ pub fn minimize<Value: Owned + Equal + Copy, Score: Owned + Ordered + Copy, E>(
   claim fails
     == (not is_valid(allowed, budget, target) or has_scoring_failed<Value, Score>()) except [score]
   claim if succeeds { is_true_to_calls(result, allowed) } except [score]
+  claim if succeeds { is_true_to_ending(result, allowed, budget) } except [score]
   claim if succeeds {
     every evaluate<Value, Score>(_) returned found { found >= result.score }
   } except [score]
@@ -139,6 +140,7 @@ fn optimize<Value: Owned + Equal + Copy, Score: Owned + Ordered + Copy, E>(
   claim fails
     == (not is_valid(allowed, budget, target) or has_scoring_failed<Value, Score>()) except [score]
   claim if succeeds { is_true_to_calls(result, allowed) } except [score]
+  claim if succeeds { is_true_to_ending(result, allowed, budget) } except [score]
   claim if succeeds {
     every evaluate<Value, Score>(_) returned found { not goal.prefers(found, result.score) }
   } except [score]
@@ -162,8 +164,23 @@ fn optimize<Value: Owned + Equal + Copy, Score: Owned + Ordered + Copy, E>(
   findings = search.run(edit record, edit rng, score)
 
   best = record.best else panic("a search scores at least one row")
+  candidate = record.space.candidate(best.row)
+
+  // The best row came from a call, and so did each row of a ledger that has them all.
+  prove any evaluate<Value, Score>(asked) returned found {
+    asked == candidate and found == best.score
+  }
+
+  prove every other: List<Value> {
+    if record.has_scored_all() and space.allows(record.space.values, other) {
+      any evaluate<Value, Score>(asked) returned _ { asked == other }
+    }
+  } by {
+    ledger.a_full_ledger_has_each_candidate(record, other)
+  }
+
   Outcome {
-    best: record.space.candidate(best.row),
+    best: candidate,
     score: best.score,
     evaluations: record.evaluations(),
     ending: ending_of(record),
@@ -177,7 +194,7 @@ fn ending_of<Value: Owned + Equal + Copy, Score: Owned + Ordered + Copy>(
   record: Ledger<Value, Score>,
 ) -> Ending {
   if record.has_reached_target() { return :target_reached }
-  if record.evaluations() == rows.count(record.space.sizes) { :all_scored } else { :budget_spent }
+  if record.has_scored_all() { :all_scored } else { :budget_spent }
 }
 
 // The claims above use these. Each call of evaluate is one call of the scoring function. That
@@ -218,5 +235,21 @@ spec fn is_true_to_calls<Value: Owned + Equal + Copy, Score: Owned + Ordered + C
     and space.allows(allowed, outcome.best)
     and any evaluate<Value, Score>(candidate) returned found {
       candidate == outcome.best and found == outcome.score
+    }
+}
+
+// A search that hasn't met a target has spent its whole budget, or scored every allowed candidate.
+spec fn is_true_to_ending<Value: Owned + Equal + Copy, Score: Owned + Ordered + Copy>(
+  outcome: Outcome<Value, Score>,
+  allowed: [List<Value>],
+  budget: Int,
+) -> Bool {
+  (if outcome.ending == :budget_spent { evaluate.calls.size == budget })
+    and if outcome.ending == :all_scored {
+      every candidate: List<Value> {
+        if space.allows(allowed, candidate) {
+          any evaluate<Value, Score>(asked) returned _ { asked == candidate }
+        }
+      }
     }
 }

@@ -33,6 +33,7 @@ pub type Ledger<Value: Owned + Equal + Copy, Score: Owned + Ordered + Copy> {
 }
   claim @scores.size <= @budget
   claim every _, known in @scores { known == known }  // None is NaN.
+  claim every key, _ in @scores { rows.all_keys(@space.sizes).has(key) }
   claim (@best is none) == (@scores.size == 0)
   claim if @best is some(best) { @vouches_for(best) }
   claim if @best is some(best) {
@@ -54,6 +55,13 @@ pub fn Ledger.has_scored(self, row: [Int]) -> Bool {
   claim result == (@recall(row) is not none)
 
   @scores.has(rows.pack(row, @space.sizes))
+}
+
+pub fn Ledger.has_scored_all(self) -> Bool {
+  claim result == @has_scored_first(rows.product_of(@space.sizes))
+
+  proof counting_tells_if_all_are_scored(self)
+  @evaluations() == rows.count(@space.sizes)
 }
 
 pub fn Ledger.has_reached_target(self) -> Bool {
@@ -85,6 +93,7 @@ pub fn Ledger.score_of<Value, Score, E>(
 
   found = evaluate(@space.candidate(row), score)
   if found != found { fail ScoreIsNan { evaluation: @evaluations() + 1 } }
+  proof rows.all_keys_has_each_row(row, @space.sizes)
   @scores.put(key, found)
   if @best is some(best) and not @goal.prefers(found, best.score) { return found }
   @best = Scored { row, score: found }
@@ -102,6 +111,12 @@ pub fn evaluate<Value, Score, E>(candidate: [Value], score: fn([Value]) -> Score
 
 pub spec fn Ledger.recall(self, row: [Int]) -> Score? {
   @scores.get(rows.key_of(row, @space.sizes))
+}
+
+// Whether every row below this rank has been scored.
+pub spec fn Ledger.has_scored_first(self, rank: Int) -> Bool {
+  0 <= rank <= rows.product_of(@space.sizes)
+    and every earlier in 0..rank { @recall(rows.row_at(@space.sizes, earlier)) is not none }
 }
 
 // Whether the row is one that may be tried, and this is the score that it was given.
@@ -141,10 +156,64 @@ pub spec fn Ledger.accounts_for_calls_since(self, start: Ledger<Value, Score>) -
     and (every evaluate<Value, Score>(candidate) returned found {
       @recall(@space.row_of(candidate)) == found
     })
+    and (every key, _ in @scores {
+      start.scores.has(key) or any evaluate<Value, Score>(candidate) returned _ {
+        space.allows(@space.values, candidate)
+          and rows.key_of(@space.row_of(candidate), @space.sizes) == key
+      }
+    })
     and (@best == start.best or any evaluate<Value, Score>(candidate) returned found {
       @best is some(best)
         and best.score == found
         and space.allows(@space.values, candidate)
         and best.row == @space.row_of(candidate)
     })
+}
+
+pub proof fn ranks_are_evaluations<Value: Owned + Equal + Copy, Score: Owned + Ordered + Copy>(
+  ledger: Ledger<Value, Score>,
+  rank: Int,
+) {
+  require ledger.has_scored_first(rank)
+  claim rank <= ledger.scores.size
+
+  rows.all_keys_has_no_repeats(ledger.space.sizes)
+  pigeonhole(rows.all_keys(ledger.space.sizes)[..rank], key => key, ledger.scores.keys())
+}
+
+pub proof fn a_full_ledger_has_each_candidate<Value: Owned + Equal + Copy, Score: Owned + Ordered + Copy>(
+  ledger: Ledger<Value, Score>,
+  candidate: [Value],
+) {
+  spec sizes = ledger.space.sizes
+  spec row = ledger.space.row_of(candidate)
+
+  require ledger.has_scored_first(rows.product_of(sizes))
+  require space.allows(ledger.space.values, candidate)
+
+  claim ledger.scores.has(rows.key_of(row, sizes))
+
+  // Only an equal candidate could have put its key there.
+  claim every other: List<Value> {
+    if space.allows(ledger.space.values, other)
+        and rows.key_of(ledger.space.row_of(other), sizes) == rows.key_of(row, sizes) {
+      other == candidate
+    }
+  } by {
+    space.a_row_has_one_candidate(ledger.space, other, candidate)
+    rows.a_key_has_one_row(ledger.space.row_of(other), row, sizes)
+  }
+
+  space.a_row_has_one_candidate(ledger.space, candidate, candidate)
+  rows.all_keys_has_each_row(row, sizes)
+}
+
+proof fn counting_tells_if_all_are_scored<Value: Owned + Equal + Copy, Score: Owned + Ordered + Copy>(
+  ledger: Ledger<Value, Score>,
+) {
+  spec total = rows.product_of(ledger.space.sizes)
+  claim (ledger.scores.size == total) == ledger.has_scored_first(total)
+
+  pigeonhole(ledger.scores.keys(), key => key, rows.all_keys(ledger.space.sizes))
+  if ledger.has_scored_first(total) { ranks_are_evaluations(ledger, total) }
 }

@@ -5,7 +5,7 @@
 // The pyramid grows for as long as the search runs, so nobody has to choose a population's size.
 import random { Rng }
 import ./findings { Findings }
-import ./ledger { Ledger, ScoreIsNan, Scored, evaluate, has_scoring_failed }
+import ./ledger { Ledger, ScoreIsNan, Scored, evaluate, has_scoring_failed, ranks_are_evaluations }
 import ./level { Level }
 import ./moves
 import ./rows { Row }
@@ -19,10 +19,14 @@ pub fn run<Value: Owned + Equal + Copy, Score: Owned + Ordered + Copy, E>(
   claim before evaluate<Value, Score>(candidate) { (old ledger).may_ask(candidate) } except [score]
   claim if succeeds { ledger.accounts_for_calls_since(old ledger) } except [score]
   claim if fails { has_scoring_failed<Value, Score>() } except [score]
+  claim if succeeds {
+    ledger.is_closed() or ledger.has_scored_first(rows.product_of(ledger.space.sizes))
+  }
 
   var pyramid = Pyramid {}, peaks = List<Row>(), rank = 0
   while not ledger.is_closed() {
     invariant ledger.accounts_for_calls_since(old ledger)
+    invariant ledger.has_scored_first(rank)
 
     spec spent = ledger.evaluations()
     row = rows.draw(ledger.space.sizes, edit rng)
@@ -107,15 +111,24 @@ fn next_unscored<Value: Owned + Equal + Copy, Score: Owned + Ordered + Copy>(
 ) -> Row? {
   proved require rank >= 0
   claim rank >= 0
+  claim if ledger.has_scored_first(old rank) {
+    ledger.has_scored_first(rank)
+      and (result is not none or rank == rows.product_of(ledger.space.sizes))
+  }
+
   claim if result is some(row) {
     rows.fits(row, ledger.space.sizes) and ledger.recall(row) is none
   }
 
   while rank < rows.count(ledger.space.sizes) {
+    invariant if ledger.has_scored_first(old rank) { ledger.has_scored_first(rank) }
+
     row = rows.at_rank(ledger.space.sizes, rank)
     if not ledger.has_scored(row) { return row }
     rank += 1
   }
+
+  proof if ledger.has_scored_first(rank) { ranks_are_evaluations(ledger, rank) }
 
   none
 }
