@@ -65,6 +65,7 @@ pub fn maximize<Value: Owned + Equal + Copy, Score: Owned + Ordered + Copy, E>(
   score: fn([Value]) -> Score fails E,
   target: Score? = none,
 ) -> Outcome<Value, Score> fails E | InvalidChoices | InvalidLimit | ScoreIsNan {
+  claim terminates
   claim before evaluate<Value, Score>(candidate) {
     may_score<Value, Score>(candidate, allowed, budget, target)
   } except [score]
@@ -99,6 +100,7 @@ pub fn minimize<Value: Owned + Equal + Copy, Score: Owned + Ordered + Copy, E>(
   score: fn([Value]) -> Score fails E,
   target: Score? = none,
 ) -> Outcome<Value, Score> fails E | InvalidChoices | InvalidLimit | ScoreIsNan {
+  claim terminates
   claim before evaluate<Value, Score>(candidate) {
     may_score<Value, Score>(candidate, allowed, budget, target)
   } except [score]
@@ -133,6 +135,7 @@ fn optimize<Value: Owned + Equal + Copy, Score: Owned + Ordered + Copy, E>(
   score: fn([Value]) -> Score fails E,
   target: Score?,
 ) -> Outcome<Value, Score> fails E | InvalidChoices | InvalidLimit | ScoreIsNan {
+  claim terminates
   claim before evaluate<Value, Score>(candidate) {
     may_score<Value, Score>(candidate, allowed, budget, target)
   } except [score]

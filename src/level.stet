@@ -89,7 +89,7 @@ spec fn binds(parent: Cluster, place: Int) -> Bool {
 // Returns a random member that differs from the row somewhere in the group, if it finds one.
 pub fn Level.donor(self, row: [Int], group: [Int], edit rng: Rng) -> read Row? {
   from self
-  claim if result is some(member) { @members.has(member) }
+  claim if result is some(member) { @members.has(member) and member != row }
 
   for _ in 0..min(donor_draws, 2 * @members.size) {
     member = @members[rng.below(@members.size)]

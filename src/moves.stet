@@ -52,6 +52,8 @@ pub fn mix<Value: Owned + Equal + Copy, Score: Owned + Ordered + Copy, E>(
     result == ledger.goal.prefers(current.score, old current.score)
   }
 
+  claim if succeeds and level.members == [old current.row] { not result }
+
   // Each learned group gets its turn until the ledger closes, and is copied if it has a donor.
   claim before Level.donor(_, _, group, _) {
     level.groups.get(Level.donor.calls.size) is some(learned) and group == learned

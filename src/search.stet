@@ -16,6 +16,7 @@ pub fn run<Value: Owned + Equal + Copy, Score: Owned + Ordered + Copy, E>(
   edit rng: Rng,
   score: fn([Value]) -> Score fails E,
 ) -> Findings fails E | ScoreIsNan {
+  claim terminates
   claim before evaluate<Value, Score>(candidate) { (old ledger).may_ask(candidate) } except [score]
   claim if succeeds { ledger.accounts_for_calls_since(old ledger) } except [score]
   claim if fails { has_scoring_failed<Value, Score>() } except [score]
@@ -25,6 +26,8 @@ pub fn run<Value: Owned + Equal + Copy, Score: Owned + Ordered + Copy, E>(
 
   var pyramid = Pyramid {}, peaks = List<Row>(), rank = 0
   while not ledger.is_closed() {
+    // Every round spends some budget, so there can't be more rounds than that.
+    decreases ledger.budget - ledger.evaluations()
     invariant ledger.accounts_for_calls_since(old ledger)
     invariant ledger.has_scored_first(rank)
 
@@ -47,7 +50,6 @@ pub fn run<Value: Owned + Equal + Copy, Score: Owned + Ordered + Copy, E>(
     peaks.push(current.row)
     pyramid.ascend(current, edit ledger, edit rng, score)
 
-    // Every round spends some budget, so there can't be more rounds than that.
     prove ledger.evaluations() > spent
   }
 
@@ -69,6 +71,7 @@ fn Pyramid.ascend<Value: Owned + Equal + Copy, Score: Owned + Ordered + Copy, E>
   score: fn([Value]) -> Score fails E,
 ) fails E | ScoreIsNan {
   proved require ledger.vouches_for(start) and @fits(ledger.space.sizes)
+  claim terminates
   claim before evaluate<Value, Score>(candidate) { (old ledger).may_ask(candidate) } except [score]
   claim if succeeds { ledger.accounts_for_calls_since(old ledger) } except [score]
   claim if fails { has_scoring_failed<Value, Score>() } except [score]
@@ -85,7 +88,14 @@ fn Pyramid.ascend<Value: Owned + Equal + Copy, Score: Owned + Ordered + Copy, E>
 
   var current = start, height = 0
   @admit(0, current.row, ledger.space.sizes, edit rng)
+  spec top = @levels.size
   while height < @levels.size and not ledger.is_closed() {
+    // A new top level holds only this row, and so can't improve it.
+    decreases top + 1 - height
+    invariant 0 <= height <= @levels.size <= top + 1
+    invariant @levels.size == top
+      or height > top
+      or (height == top and @levels[top].members == [current.row])
     invariant ledger.accounts_for_calls_since(old ledger) and ledger.vouches_for(current)
     invariant @fits(ledger.space.sizes)
 
@@ -98,6 +108,10 @@ fn Pyramid.ascend<Value: Owned + Equal + Copy, Score: Owned + Ordered + Copy, E>
 fn Pyramid.admit(edit self, height: Int, row: [Int], sizes: [Int], edit rng: Rng) {
   proved require @fits(sizes) and rows.fits(row, sizes)
   claim @fits(sizes)
+  claim @levels.size == old @levels.size
+    or (height == old @levels.size
+      and @levels.size == height + 1
+      and @levels[height].members == [row])
 
   if not @keys.add(rows.pack(row, sizes)) { return }
   if height == @levels.size { @levels.push(Level.new()) }

@@ -8,8 +8,14 @@ pub data Cluster { positions: List<Int>, parts: (Int, Int)? = none, strength: F6
 // Returns the single positions, in the order given, and then each join, which comes after its
 // parts. The order also settles ties.
 pub fn build(order: [Int], strength: fn(Int, Int) -> F64) -> List<Cluster> {
-  var tree = order.map(position => Cluster { positions: [position] })
   var links = Links.new(order.size, (one, other) => strength(order[one], order[other]))
+  join_all(order, edit links)
+}
+
+fn join_all(order: [Int], edit links: Links) -> List<Cluster> {
+  claim terminates
+
+  var tree = order.map(position => Cluster { positions: [position] })
 
   // A cluster that's waiting to be joined has a slot in links, and a join reuses one of the two.
   var slots = List.filled_by(order.size, slot => slot), place_of = copy slots
@@ -18,16 +24,24 @@ pub fn build(order: [Int], strength: fn(Int, Int) -> F64) -> List<Cluster> {
   // can be joined at once, which makes the whole job quadratic instead of cubic.
   var chain = List<Int>()
   while slots.size > 1 {
+    decreases (slots.size, slots.size - chain.size)
+    invariant slots.all_distinct(slot => slot) and chain.all_distinct(slot => slot)
+    invariant every slot in chain { slots.has(slot) }
+    invariant chain.size <= slots.size
+
     if chain.is_empty() { chain.push(slots[0]) }
     tip = chain[chain.size - 1]
-    previous = chain.get(chain.size - 2)
-    next = links.nearest(tip, slots, previous)
-    if next != previous {
+    next = links.nearest(tip, slots, chain.get(chain.size - 2))
+
+    // If next is in the chain, it's the one before the tip. Looking through all of it means that
+    // the loop's ending doesn't rest on how the links were rounded.
+    met = chain.find(next) else {
       chain.push(next)
+      proof pigeonhole(chain, slot => slot, slots)
       continue
     }
 
-    chain.truncate(chain.size - 2)
+    chain.truncate(met)
     left = tree[place_of[tip]].positions
     right = tree[place_of[next]].positions
     joined = Cluster {
@@ -43,6 +57,7 @@ pub fn build(order: [Int], strength: fn(Int, Int) -> F64) -> List<Cluster> {
 
     // Going to the back keeps the tree balanced where links tie, and so keeps its clusters small.
     slots.push(tip)
+    proof pigeonhole(chain, slot => slot, slots)
   }
 
   tree
@@ -70,6 +85,9 @@ fn Links.between(self, one: Int, other: Int) -> F64 { @cells[cell_of(one, other)
 
 // The favorite wins a tie, or else a chain could go round in a circle.
 fn Links.nearest(self, slot: Int, slots: [Int], favorite: Int?) -> Int {
+  claim if slots.size > 1 and slots[0] != slots[1] and favorite != slot { result != slot }
+  claim result == favorite or slots.has(result)
+
   var best = favorite else {
     if slots[0] == slot { slots[1] } else { slots[0] }
   }
