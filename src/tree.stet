@@ -8,12 +8,15 @@ pub data Cluster { positions: List<Int>, parts: (Int, Int)? = none, strength: F6
 // Returns the single positions, in the order given, and then each join, which comes after its
 // parts. The order also settles ties.
 pub fn build(order: [Int], strength: fn(Int, Int) -> F64) -> List<Cluster> {
+  claim is_tree(result, order)
+
   var links = Links.new(order.size, (one, other) => strength(order[one], order[other]))
   join_all(order, edit links)
 }
 
 fn join_all(order: [Int], edit links: Links) -> List<Cluster> {
   claim terminates
+  claim is_tree(result, order)
 
   var tree = order.map(position => Cluster { positions: [position] })
 
@@ -28,6 +31,27 @@ fn join_all(order: [Int], edit links: Links) -> List<Cluster> {
     invariant slots.all_distinct(slot => slot) and chain.all_distinct(slot => slot)
     invariant every slot in chain { slots.has(slot) }
     invariant chain.size <= slots.size
+    invariant tree.size + slots.size == 2 * order.size and (slots.size > 0 or order.size == 0)
+    invariant slots.size <= order.size and is_forest(tree, order)
+
+    // The clusters that are waiting have each position once.
+    invariant every slot in slots {
+      0 <= slot < place_of.size and 0 <= place_of[slot] < tree.size
+    }
+
+    invariant every position in order {
+      any slot in slots { tree[place_of[slot]].positions.has(position) }
+    }
+
+    invariant if order.all_distinct(position => position) {
+      every one in slots {
+        every other in slots {
+          one == other or are_apart(tree[place_of[one]].positions, tree[place_of[other]].positions)
+        }
+      }
+    }
+
+    invariant slots.size == 0 or place_of[slots[slots.size - 1]] == tree.size - 1
 
     if chain.is_empty() { chain.push(slots[0]) }
     tip = chain[chain.size - 1]
@@ -50,6 +74,7 @@ fn join_all(order: [Int], edit links: Links) -> List<Cluster> {
       strength: links.between(tip, next),
     }
 
+    proof two_slots_leave(slots, tip, next)
     slots.retain(slot => slot != tip and slot != next)
     links.merge(tip, left.size, next, right.size, slots)
     place_of[tip] = tree.size
@@ -61,6 +86,53 @@ fn join_all(order: [Int], edit links: Links) -> List<Cluster> {
   }
 
   tree
+}
+
+// The single positions are followed by the joins, and the last cluster has every position.
+pub spec fn is_tree(clusters: [Cluster], order: [Int]) -> Bool {
+  clusters.size == max(2 * order.size - 1, 0)
+    and is_forest(clusters, order)
+    and every position in order { clusters[clusters.size - 1].positions.has(position) }
+}
+
+spec fn is_forest(clusters: [Cluster], order: [Int]) -> Bool {
+  clusters.size >= order.size
+    and (every place, position in order {
+      clusters[place].positions == [position] and clusters[place].parts is none
+    })
+    and every place in order.size..clusters.size {
+      clusters[place].parts is some((left, right))
+        and 0 <= left < place
+        and 0 <= right < place
+        and is_union(clusters[place].positions, clusters[left].positions, clusters[right].positions)
+        and if order.all_distinct(position => position) {
+          are_apart(clusters[left].positions, clusters[right].positions)
+        }
+    }
+}
+
+spec fn is_union(both: [Int], left: [Int], right: [Int]) -> Bool {
+  both.size == left.size + right.size
+    and is_ascending(both)
+    and (every position in both { left.has(position) or right.has(position) })
+    and (every position in left { both.has(position) })
+    and (every position in right { both.has(position) })
+}
+
+pub spec fn is_ascending(positions: [Int]) -> Bool {
+  every at in 1..positions.size { positions[at - 1] <= positions[at] }
+}
+
+pub spec fn are_apart(one: [Int], other: [Int]) -> Bool {
+  every position in one { not other.has(position) }
+}
+
+proof fn two_slots_leave(slots: [Int], one: Int, other: Int) {
+  require slots.all_distinct(slot => slot), one != other
+  claim slots.count(slot => slot != one and slot != other)
+    == slots.size - Int(slots.has(one)) - Int(slots.has(other))
+
+  if slots.size > 0 { two_slots_leave(slots[..slots.size - 1], one, other) }
 }
 
 // The link between each two slots, as the lower half of a square table.
