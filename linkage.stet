@@ -4,6 +4,7 @@
 pub module
 
 import random { Rng }
+import ./src/findings { are_sound }
 import ./src/ledger { Goal, Ledger, evaluate, has_scoring_failed }
 import ./src/search
 import ./src/space { Space }
@@ -75,6 +76,10 @@ pub fn maximize<Value: Owned + Equal + Copy, Score: Owned + Ordered + Copy, E>(
   claim if succeeds { is_true_to_calls(result, allowed) } except [score]
   claim if succeeds { is_true_to_ending(result, allowed, budget) } except [score]
   claim if succeeds {
+    are_sound(result.tree, result.groups, result.confirmed_groups, allowed.size)
+  }
+
+  claim if succeeds {
     every evaluate<Value, Score>(_) returned found { found <= result.score }
   } except [score]
 
@@ -110,6 +115,10 @@ pub fn minimize<Value: Owned + Equal + Copy, Score: Owned + Ordered + Copy, E>(
   claim if succeeds { is_true_to_calls(result, allowed) } except [score]
   claim if succeeds { is_true_to_ending(result, allowed, budget) } except [score]
   claim if succeeds {
+    are_sound(result.tree, result.groups, result.confirmed_groups, allowed.size)
+  }
+
+  claim if succeeds {
     every evaluate<Value, Score>(_) returned found { found >= result.score }
   } except [score]
 
@@ -144,6 +153,10 @@ fn optimize<Value: Owned + Equal + Copy, Score: Owned + Ordered + Copy, E>(
     == (not is_valid(allowed, budget, target) or has_scoring_failed<Value, Score>()) except [score]
   claim if succeeds { is_true_to_calls(result, allowed) } except [score]
   claim if succeeds { is_true_to_ending(result, allowed, budget) } except [score]
+  claim if succeeds {
+    are_sound(result.tree, result.groups, result.confirmed_groups, allowed.size)
+  }
+
   claim if succeeds {
     every evaluate<Value, Score>(_) returned found { not goal.prefers(found, result.score) }
   } except [score]

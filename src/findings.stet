@@ -1,7 +1,7 @@
 // Works out what a search tells its caller about which positions belong together.
 import ./dependence { Sample }
 import ./rows { Row }
-import ./tree { Cluster }
+import ./tree { Cluster, are_apart }
 
 // Among independent rows, chance passes for evidence in at most about one sample in this many.
 const samples_per_false_alarm = 100.0
@@ -12,6 +12,8 @@ pub data Findings { tree: List<Cluster>, groups: List<List<Int>>, confirmed: Lis
 // what they share is only inherited. The peaks were each climbed from a random row, so they can
 // tell a real dependency from that.
 pub fn Findings.new(members: [Row], peaks: [Row], width: Size) -> Findings {
+  claim are_sound(result.tree, result.groups, result.confirmed, width)
+
   best = Sample.new(members, width)
   independent = Sample.new(peaks, width)
   clusters = tree.build(List.filled_by(width, position => position), (a, b) => best.strength(a, b))
@@ -29,10 +31,34 @@ pub fn Findings.new(members: [Row], peaks: [Row], width: Size) -> Findings {
   }
 }
 
+// The groups are joins of a tree over all the positions, and no position is in two of them.
+pub spec fn are_sound(
+  clusters: [Cluster],
+  groups: [List<Int>],
+  confirmed: [List<Int>],
+  width: Int,
+) -> Bool {
+  opaque
+
+  tree.is_tree(clusters, range_list(0, width))
+    and groups.all(
+      group => group.size >= 2
+        and tree.is_ascending(group)
+        and clusters.any(cluster => cluster.positions == group)
+    )
+    and (every i in 0..groups.size {
+      every j in 0..groups.size { i == j or are_apart(groups[i], groups[j]) }
+    })
+    and confirmed.all(group => groups.has(group))
+}
+
 // Returns the places of the clusters that stand out most from the rest of the tree, none of which
 // is inside another. A cluster is worth its size times how much stronger it is than its parent, and
 // is chosen if that's more than the best choice of clusters inside it is worth.
 fn distinct_clusters(clusters: [Cluster], is_eligible: fn(Int) -> Bool) -> List<Int> {
+  proved require tree.is_nested(clusters)
+  claim are_separate_joins(result, clusters)
+
   var parent_strength = List.filled(clusters.size, 0.0)
   for cluster in clusters {
     (left, right) = cluster.parts else continue
@@ -42,6 +68,14 @@ fn distinct_clusters(clusters: [Cluster], is_eligible: fn(Int) -> Bool) -> List<
 
   var worth = List.filled(clusters.size, 0.0), chosen = List.filled(clusters.size, List<Int>())
   for place, cluster in clusters {
+    invariant chosen.size == clusters.size
+    invariant every places in chosen { are_separate_joins(places, clusters) }
+    invariant every outer, places in chosen {
+      every inner in places {
+        every position in clusters[inner].positions { clusters[outer].positions.has(position) }
+      }
+    }
+
     (left, right) = cluster.parts else continue
     own = F64(cluster.positions.size) * (cluster.strength - parent_strength[place])
     inside = worth[left] + worth[right]
@@ -51,6 +85,17 @@ fn distinct_clusters(clusters: [Cluster], is_eligible: fn(Int) -> Bool) -> List<
   }
 
   chosen.pop() else []
+}
+
+spec fn are_separate_joins(places: [Int], clusters: [Cluster]) -> Bool {
+  (every place in places {
+    0 <= place < clusters.size and clusters[place].parts is not none
+  })
+    and every i in 0..places.size {
+      every j in 0..places.size {
+        i == j or are_apart(clusters[places[i]].positions, clusters[places[j]].positions)
+      }
+    }
 }
 
 // Whether the two parts of a cluster vary together by more than chance explains. The more pairs of

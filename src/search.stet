@@ -17,6 +17,10 @@ pub fn run<Value: Owned + Equal + Copy, Score: Owned + Ordered + Copy, E>(
   score: fn([Value]) -> Score fails E,
 ) -> Findings fails E | ScoreIsNan {
   claim terminates
+  claim if succeeds {
+    findings.are_sound(result.tree, result.groups, result.confirmed, ledger.space.sizes.size)
+  }
+
   claim before evaluate<Value, Score>(candidate) { (old ledger).may_ask(candidate) } except [score]
   claim if succeeds { ledger.accounts_for_calls_since(old ledger) } except [score]
   claim if fails { has_scoring_failed<Value, Score>() } except [score]

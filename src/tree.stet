@@ -100,15 +100,21 @@ spec fn is_forest(clusters: [Cluster], order: [Int]) -> Bool {
     and (every place, position in order {
       clusters[place].positions == [position] and clusters[place].parts is none
     })
-    and every place in order.size..clusters.size {
-      clusters[place].parts is some((left, right))
-        and 0 <= left < place
-        and 0 <= right < place
-        and is_union(clusters[place].positions, clusters[left].positions, clusters[right].positions)
-        and if order.all_distinct(position => position) {
-          are_apart(clusters[left].positions, clusters[right].positions)
-        }
-    }
+    and (every place in order.size..clusters.size { clusters[place].parts is not none })
+    and if order.all_distinct(position => position) { is_nested(clusters) }
+}
+
+// Each join has the positions of two earlier clusters, which have none in common.
+pub spec fn is_nested(clusters: [Cluster]) -> Bool {
+  every place, cluster in clusters {
+    cluster.positions.size >= 1
+      and if cluster.parts is some((left, right)) {
+        0 <= left < place
+          and 0 <= right < place
+          and is_union(cluster.positions, clusters[left].positions, clusters[right].positions)
+          and are_apart(clusters[left].positions, clusters[right].positions)
+      }
+  }
 }
 
 spec fn is_union(both: [Int], left: [Int], right: [Int]) -> Bool {
