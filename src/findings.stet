@@ -68,7 +68,6 @@ fn distinct_clusters(clusters: [Cluster], is_eligible: fn(Int) -> Bool) -> List<
 
   var worth = List.filled(clusters.size, 0.0), chosen = List.filled(clusters.size, List<Int>())
   for place, cluster in clusters {
-    invariant chosen.size == clusters.size
     invariant every places in chosen { are_separate_joins(places, clusters) }
     invariant every outer, places in chosen {
       every inner in places {

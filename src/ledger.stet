@@ -200,11 +200,9 @@ pub proof fn a_full_ledger_has_each_candidate<Value: Owned + Equal + Copy, Score
       other == candidate
     }
   } by {
-    space.a_row_has_one_candidate(ledger.space, other, candidate)
     rows.a_key_has_one_row(ledger.space.row_of(other), row, sizes)
   }
 
-  space.a_row_has_one_candidate(ledger.space, candidate, candidate)
   rows.all_keys_has_each_row(row, sizes)
 }
 

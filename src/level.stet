@@ -59,7 +59,6 @@ fn groups_to_copy(clusters: [Cluster]) -> List<List<Int>> {
 
   var groups = List<List<Int>>()
   for place in 0..clusters.size - 1 {
-    invariant groups.all(group => clusters[..place].any(cluster => cluster.positions == group))
     invariant every earlier in 0..place {
       is_inseparable[earlier] or groups.has(clusters[earlier].positions)
     }

@@ -35,7 +35,6 @@ pub fn at_rank(sizes: [Int], rank: Int) -> Row {
   var row = Row(), rest = rank
   for position, size in sizes {
     invariant rest >= 0 and fits(row, sizes[..position])
-    invariant row + row_at(sizes[position..], rest) == row_at(sizes, rank)
 
     row.push(rest % size)
     rest /= size

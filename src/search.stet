@@ -47,6 +47,9 @@ pub fn run<Value: Owned + Equal + Copy, Score: Owned + Ordered + Copy, E>(
 
     found = ledger.score_of(row, score) else break
     prove ledger.accounts_for_calls_since(old ledger)
+
+    // By now the round has scored something new, and what follows can only add to that.
+    prove ledger.evaluations() > spent
     var current = Scored { row, score: found }
     moves.climb(edit current, edit ledger, edit rng, score)
     prove ledger.accounts_for_calls_since(old ledger)
@@ -54,7 +57,8 @@ pub fn run<Value: Owned + Equal + Copy, Score: Owned + Ordered + Copy, E>(
     peaks.push(current.row)
     pyramid.ascend(current, edit ledger, edit rng, score)
 
-    prove ledger.evaluations() > spent
+    // The loop's measure has fallen.
+    prove ledger.budget == old ledger.budget and spent < ledger.evaluations() <= ledger.budget
   }
 
   Findings.new(pyramid.levels.flat_map(level => level.members), peaks, ledger.space.sizes.size)
@@ -139,8 +143,6 @@ fn next_unscored<Value: Owned + Equal + Copy, Score: Owned + Ordered + Copy>(
   }
 
   while rank < rows.count(ledger.space.sizes) {
-    invariant if ledger.has_scored_first(old rank) { ledger.has_scored_first(rank) }
-
     row = rows.at_rank(ledger.space.sizes, rank)
     if not ledger.has_scored(row) { return row }
     rank += 1

@@ -92,19 +92,6 @@ pub proof fn equal_candidates_share_a_row<Value: Owned + Equal + Copy>(
   claim if one == other { space.row_of(one) == space.row_of(other) }
 }
 
-pub proof fn a_row_has_one_candidate<Value: Owned + Equal + Copy>(
-  space: Space<Value>,
-  one: [Value],
-  other: [Value],
-) {
-  claim if allows(space.values, one) { rows.fits(space.row_of(one), space.sizes) }
-  claim if allows(space.values, one)
-      and allows(space.values, other)
-      and space.row_of(one) == space.row_of(other) {
-    one == other
-  }
-}
-
 spec fn has_no_repeats<Value: Exact + Equal>(values: [Value]) -> Bool {
   every i in 0..values.size {
     every j in 0..i { values[i] != values[j] }

@@ -76,6 +76,15 @@ fn join_all(order: [Int], edit links: Links) -> List<Cluster> {
 
     proof two_slots_leave(slots, tip, next)
     slots.retain(slot => slot != tip and slot != next)
+
+    // The join shares no position with a cluster that's still waiting, since neither part did.
+    prove if order.all_distinct(position => position) {
+      every slot in slots {
+        waiting = tree[place_of[slot]].positions
+        are_apart(joined.positions, waiting) and are_apart(waiting, joined.positions)
+      }
+    }
+
     links.merge(tip, left.size, next, right.size, slots)
     place_of[tip] = tree.size
     tree.push(joined)

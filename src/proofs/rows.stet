@@ -25,8 +25,6 @@ pub proof fn a_key_has_one_row(one: [Int], other: [Int], sizes: [Int]) {
   claim if key_of(one, sizes) == key_of(other, sizes) { one == other }
 
   words_are_in_range(one, sizes)
-  words_are_in_range(other, sizes)
-  prove is_storable(words_of(one, sizes)) and is_storable(words_of(other, sizes))
   keys_differ(one, other, sizes)
 }
 
