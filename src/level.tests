@@ -45,3 +45,22 @@ test "every cluster is a group, smallest first, but for the root and the parts o
   expected: List<List<Int>> = [[2], [3], [4], [0, 1], [3, 4], [0, 1, 2]]
   expect groups_to_copy(singles + joins) == expected
 }
+
+test "any member can be the donor" {
+  var rng = random.new(1)
+  level = level_of(List.filled_by(100, choice => [choice + 1].list()), edit rng)
+  donors = List.filled_by(2_000, _ => copy level.donor([0], [0], edit rng)).filter_map(row => row)
+  expect Set.of(donors) == Set.of(level.members)
+}
+
+test "a wide level learns each of its blocks, wherever their positions are" {
+  var rng = random.new(each(0..4))
+  block_of = rows.shuffled_indexes(150, edit rng).map(index => index % 5)
+
+  // There's a member for each way to switch the five blocks on and off.
+  members = List.filled_by(32, bits => block_of.map(block => (bits >> block) & 1))
+  level = level_of(members, edit rng)
+  positions = List.filled_by(150, position => position)
+  blocks = List.filled_by(5, block => positions.filter(position => block_of[position] == block))
+  expect level.groups[..5].sorted() == blocks.sorted()
+}

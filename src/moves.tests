@@ -15,6 +15,18 @@ test "one climb settles positions that don't depend on each other" (seed: u8) {
   expect ledger.evaluations() == 8
 }
 
+type ValueCount = Int where 1 <= it <= 12
+
+test "a climb tries every other value at every position" (few: List<ValueCount>, seed: u8) {
+  sizes = few.first_items(8).repeat(each(1, 20))
+  space = Space<Int>.new(sizes.map(size => List.filled_by(size, value => value)))
+  var ledger = Ledger<Int, Int>.new(space, :highest, 10_000, none), rng = random.new(seed)
+  var current = Scored { row: List.filled(sizes.size, 0), score: 0 }
+  climb(edit current, edit ledger, edit rng, candidate => candidate.sum())
+  expect current.row == sizes.map(size => size - 1)
+  expect ledger.evaluations() == sizes.sum(size => size - 1)
+}
+
 test "a climb can't find what only helps in combination" (seed: u8) {
   var ledger = digits(:highest, 100), rng = random.new(seed)
   var current = Scored { row: [0, 0, 0, 0], score: 0 }

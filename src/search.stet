@@ -61,11 +61,13 @@ pub fn run<Value: Owned + Equal + Copy, Score: Owned + Ordered + Copy, E>(
     prove ledger.budget == old ledger.budget and spent < ledger.evaluations() <= ledger.budget
   }
 
-  Findings.new(pyramid.levels.flat_map(level => level.members), peaks, ledger.space.sizes.size)
+  Findings.new(pyramid.members(), peaks, ledger.space.sizes.size)
 }
 
 // No row is in it twice, so that one common row can't crowd out the rest. keys has each one's key.
 type Pyramid { levels: List<Level> = [], keys: Set<List<Int>> = Set() }
+
+fn Pyramid.members(self) -> List<Row> { @levels.flat_map(level => level.members) }
 
 spec fn Pyramid.fits(self, sizes: [Int]) -> Bool {
   every level in @levels { level.fits(sizes) }

@@ -39,3 +39,26 @@ test "no row is in the pyramid twice, even at another level" {
 
   expect pyramid.levels.map(level => level.members.flatten()) == [[0, 2].list(), [1].list()]
 }
+
+type Height = Int where 2 <= it <= 12
+
+// Each level has something to give at one position, and no other level has.
+test "a row mixes with every level in turn, and rises to a new one at the top" (height: Height) {
+  space = Space<Int>.new(List.filled(height, List.filled_by(21, value => value)))
+  var ledger = Ledger<Int, Int>.new(space, :highest, 10_000, none)
+  var pyramid = Pyramid {}, rng = random.new(height)
+  for level in 0..height {
+    for value in 1..=20 {
+      row = List.filled_by(height, position => if position == level { value } else { 0 })
+      pyramid.admit(level, row, space.sizes, edit rng)
+    }
+  }
+
+  start = Scored { row: List.filled(height, 0), score: 0 }
+  pyramid.ascend(start, edit ledger, edit rng, candidate => candidate.count(value => value > 0))
+  expect pyramid.levels.size == height + 1
+  expect pyramid.levels[height].members[0].all(value => value > 0)
+
+  // What's reported is learned from the rows of every level.
+  expect Set.of(pyramid.members().map(row => rows.pack(row, space.sizes))) == pyramid.keys
+}
