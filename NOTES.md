@@ -17,6 +17,8 @@
 5. The candidate that I get back is the best one that was scored, and comes with its own score.
 6. The search always ends, and leaves budget unspent only if it has reached my target or scored
    every candidate.
+7. The search fails only if my arguments are bad, or my scoring function fails or gives NaN.
+8. Each group that I get back is a cluster of the tree, and no position is in two of them.
 
 ## Other rules that a user would notice
 - A value that's listed twice at a position counts once. So do 0.0 and -0.0, since they're equal.
@@ -24,4 +26,8 @@
   one that was scored is returned.
 - A row with no positions has one candidate, the empty one, which is scored once.
 - Bad arguments are refused before anything is scored.
+- If the last of the budget scores the last candidate, the ending is `:all_scored`. A target that's
+  met comes before either.
+- A search inside the scoring function has its own budget and its own memory of scores. If it fails,
+  so does the outer one.
 - Without a target, the search goes on after it has found the best candidate, since it can't know.
