@@ -107,3 +107,19 @@ test "blocks that only mixing shows are in the tree and the groups, but aren't c
   expect blocks.any(block => outcome.groups.has(block))
   expect outcome.confirmed_groups.is_empty()
 }
+
+// The climbs are so many here that the faintest real link has a great deal of evidence.
+test "scoring every candidate confirms no group that reaches across blocks" {
+  var rng = random.new(each(0..3))
+  blocks = hidden_blocks(5, 3, edit rng)
+  outcome = linkage.maximize(
+    digits(15, 2),
+    1 << 15,
+    edit rng,
+    c => blocks.count(block => block.all(at => c[at] == 1)),
+  )
+
+  for group in outcome.confirmed_groups {
+    expect blocks.any(block => group.all(position => block.has(position)))
+  }
+}
