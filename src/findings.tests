@@ -64,6 +64,20 @@ test "either sample can show a group, but only the peaks confirm it" {
 
 type Width = Int where 0 <= it <= 9
 
+// The peaks have each way to switch three blocks on and off equally often, so no block says
+// anything of another. The members have inherited links at random, and may suggest any group at
+// all.
+test "a group is confirmed just when the peaks tie all of it together" (width: Width, seed: u32) {
+  var rng = random.new(seed)
+  block_of = rows.draw(List.filled(width, 3), edit rng)
+  peaks = List.filled_by(8, bits => block_of.map(block => (bits >> block) & 1))
+  members = List.filled_by(8, _ => rows.draw(List.filled(width, 2), edit rng))
+  findings = Findings.new(members.repeat(50), peaks.repeat(50), width)
+  expect findings.confirmed == findings.groups.filter(group => {
+    group.all(position => block_of[position] == block_of[group[0]])
+  })
+}
+
 // The slow way, which tries every set of joins that have no position in common.
 test "no other choice of eligible clusters stands out more" (width: Width, seed: u32, barred: u8) {
   var rng = random.new(seed)
