@@ -19,11 +19,10 @@ pub fn Findings.new(members: [Row], peaks: [Row], width: Size) -> Findings {
   clusters = tree.build(List.filled_by(width, position => position), (a, b) => best.strength(a, b))
 
   // A small problem has too few different members to show anything, but its peaks repeat.
-  places = distinct_clusters(clusters, place => {
-    is_beyond_chance(clusters, place, best) or is_beyond_chance(clusters, place, independent)
-  })
-
-  confirmed = places.filter(place => is_beyond_chance(clusters, place, independent))
+  is_suggested = shown_by(best, clusters)
+  is_confirmed = shown_by(independent, clusters)
+  places = distinct_clusters(clusters, place => is_suggested[place] or is_confirmed[place])
+  confirmed = places.filter(place => is_confirmed[place])
   Findings {
     groups: places.map(place => clusters[place].positions).sorted(),
     confirmed: confirmed.map(place => clusters[place].positions).sorted(),
@@ -97,12 +96,23 @@ spec fn are_separate_joins(places: [Int], clusters: [Cluster]) -> Bool {
     }
 }
 
-// Whether the two parts of a cluster vary together by more than chance explains. The more pairs of
+// Says of each cluster whether the sample ties all of its positions together. That takes every join
+// inside it, since one real link between two parts says nothing of the other positions in them.
+fn shown_by(sample: Sample, clusters: [Cluster]) -> List<Bool> {
+  var is_shown = List.filled(clusters.size, true)
+  for place, cluster in clusters {
+    (left, right) = cluster.parts else continue
+    is_shown[place] = is_shown[left]
+      and is_shown[right]
+      and is_beyond_chance(clusters[left].positions, clusters[right].positions, sample)
+  }
+
+  is_shown
+}
+
+// Whether two sets of positions vary together by more than chance explains. The more pairs of
 // positions there are, the more tries chance has had, so the more evidence it takes.
-fn is_beyond_chance(clusters: [Cluster], place: Int, sample: Sample) -> Bool {
-  (left_place, right_place) = clusters[place].parts else return false
-  left = clusters[left_place].positions
-  right = clusters[right_place].positions
+fn is_beyond_chance(left: [Int], right: [Int], sample: Sample) -> Bool {
   total = left.sum(one => right.sum(other => sample.evidence(one, other)))
   pairs = sample.width() * (sample.width() - 1) / 2
   total / F64(left.size * right.size) > (F64(pairs) * samples_per_false_alarm).ln()
