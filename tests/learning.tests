@@ -109,7 +109,7 @@ test "blocks that only mixing shows are in the tree and the groups, but aren't c
 }
 
 // The climbs are so many here that the faintest real link has a great deal of evidence.
-test "scoring every candidate confirms no group that reaches across blocks" {
+test "scoring every candidate reports the blocks, and confirms no group that reaches across them" {
   var rng = random.new(each(0..3))
   blocks = hidden_blocks(5, 3, edit rng)
   outcome = linkage.maximize(
@@ -119,7 +119,5 @@ test "scoring every candidate confirms no group that reaches across blocks" {
     c => blocks.count(block => block.all(at => c[at] == 1)),
   )
 
-  for group in outcome.confirmed_groups {
-    expect blocks.any(block => group.all(position => block.has(position)))
-  }
+  expect outcome.groups == blocks and outcome.confirmed_groups == blocks
 }
