@@ -121,3 +121,21 @@ test "scoring every candidate reports the blocks, and confirms no group that rea
 
   expect outcome.groups == blocks and outcome.confirmed_groups == blocks
 }
+
+// As a search runs out of new candidates, it goes on meeting the old ones, and that mustn't wash
+// out what it has learned. The idle positions make no difference to the score.
+test "the tree keeps the blocks as the budget comes to cover every candidate" {
+  (count, size, idle) = each((7, 2, 0), (5, 3, 0), (3, 3, 6), (4, 4, 0))
+  percent = each(70, 85, 100)
+  var rng = random.new(each(0..2))
+  width = count * size + idle
+  blocks = hidden_blocks(width / size, size, edit rng)[..count].list()
+  outcome = linkage.maximize(
+    digits(width, 2),
+    (1 << width) * percent / 100,
+    edit rng,
+    c => blocks.count(block => block.all(at => c[at] == 1)),
+  )
+
+  expect blocks.all(block => outcome.tree.any(cluster => cluster.positions == block))
+}
