@@ -16,9 +16,13 @@ pub fn Findings.new(members: [Row], peaks: [Row], width: Size) -> Findings {
 
   best = Sample.new(members, width)
   independent = Sample.new(peaks, width)
-  clusters = tree.build(List.filled_by(width, position => position), (a, b) => best.strength(a, b))
 
-  // A small problem has too few different members to show anything, but its peaks repeat.
+  // No row is a member twice, so the members of a small problem are too few to show anything, and
+  // come to look like random rows as the search goes on. Its peaks repeat, and soon outnumber them.
+  larger = if peaks.size > members.size { independent } else { best }
+  positions = List.filled_by(width, position => position)
+  clusters = tree.build(positions, (a, b) => larger.strength(a, b))
+
   is_suggested = shown_by(best, clusters)
   is_confirmed = shown_by(independent, clusters)
   places = distinct_clusters(clusters, place => is_suggested[place] or is_confirmed[place])

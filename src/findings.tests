@@ -43,12 +43,15 @@ test "chance seldom passes for a group" {
   expect false_alarms <= 1
 }
 
-test "the tree is learned from the members, whatever the peaks show" {
+test "the tree is learned from the members, unless the peaks outnumber them" {
   members: List<Row> = [[0, 0, 0, 0], [0, 0, 1, 1], [1, 1, 0, 0], [1, 1, 1, 1]]
   peaks: List<Row> = [[0, 0, 0, 0], [0, 1, 0, 1], [1, 0, 1, 0], [1, 1, 1, 1]]
   findings = Findings.new(members.repeat(10), peaks.repeat(10), 4)
   expect findings.tree[4..6].map(cluster => cluster.positions).sorted() == [[0, 1], [2, 3]]
   expect findings.groups == [[0, 1], [2, 3]] and findings.confirmed.is_empty()
+
+  outnumbered = Findings.new(members.repeat(10), peaks.repeat(10) + peaks[..1], 4)
+  expect outnumbered.groups == [[0, 2], [1, 3]] and outnumbered.confirmed == outnumbered.groups
 }
 
 // n rows in which two switches agree give n ln 2 - 1 of evidence. That has to exceed ln 100 if they
