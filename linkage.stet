@@ -183,6 +183,14 @@ fn optimize<Value: Owned + Equal + Copy, Score: Owned + Ordered + Copy, E>(
   candidate = record.space.candidate(best.row)
 
   // The best row came from a call, and so did each row of a ledger that has them all.
+  prove every other: List<Value> {
+    if space.allows(record.space.values, other) and record.space.row_of(other) == best.row {
+      other == candidate
+    }
+  } by {
+    space.a_row_has_one_candidate(record.space, other, candidate)
+  }
+
   prove any evaluate<Value, Score>(asked) returned found {
     asked == candidate and found == best.score
   }

@@ -2,7 +2,8 @@
 import bitset { BitSet }
 import ./rows { Row }
 
-// For each choice that occurs at a position, holders has the set of the rows that make it.
+// For each choice that occurs at a position, holders has the set of the rows that make it. A pinned
+// position has no choices.
 type Column { holders: List<BitSet>, entropy: F64 }
 
 // Entropies here are in nats, and are totals over the sample, not averages for one row.
@@ -28,6 +29,13 @@ fn holders_at(members: [Row], position: Int) -> List<BitSet> {
   by_choice.values()
 }
 
+// Moves each column to its place in a wider row, whose other positions never vary.
+pub fn Sample.spread(take self, places: [Int], width: Size) -> Sample {
+  var columns = List.filled(width, Column { holders: [], entropy: 0.0 })
+  for at, column in take @columns { columns[places[at]] = column }
+  Sample { size: @size, columns, n_ln_n: @n_ln_n }
+}
+
 pub fn Sample.width(self) -> Size { @columns.size }
 
 // Returns two positions' mutual information as a share of their joint entropy. It's 0 if they're
@@ -50,6 +58,8 @@ pub fn Sample.strength(self, one: Int, other: Int) -> F64 {
 pub fn Sample.evidence(self, one: Int, other: Int) -> F64 {
   left = @columns[one]
   right = @columns[other]
+  if left.holders.size <= 1 or right.holders.size <= 1 { return 0.0 }
+
   freedom = (left.holders.size - 1) * (right.holders.size - 1)
   left.entropy + right.entropy - @joint(left, right).entropy - F64(freedom)
 }

@@ -10,12 +10,13 @@ pub data Findings { tree: List<Cluster>, groups: List<List<Int>>, confirmed: Lis
 
 // The members of the pyramid show a group soonest, but they have copied from each other, so some of
 // what they share is only inherited. The peaks were each climbed from a random row, so they can
-// tell a real dependency from that.
-pub fn Findings.new(members: [Row], peaks: [Row], width: Size) -> Findings {
+// tell a real dependency from that. The rows have the free positions, and the findings have them
+// all.
+pub fn Findings.new(members: [Row], peaks: [Row], free: [Int], width: Size) -> Findings {
   claim are_sound(result.tree, result.groups, result.confirmed, width)
 
-  best = Sample.new(members, width)
-  independent = Sample.new(peaks, width)
+  best = Sample.new(members, free.size).spread(free, width)
+  independent = Sample.new(peaks, free.size).spread(free, width)
 
   // No row is a member twice, so the members of a small problem are too few to show anything, and
   // come to look like random rows as the search goes on. Its peaks repeat, and soon outnumber them.

@@ -21,9 +21,9 @@ test "a climb tries every other value at every position" (few: List<ValueCount>,
   sizes = few.first_items(8).repeat(each(1, 20))
   space = Space<Int>.new(sizes.map(size => List.filled_by(size, value => value)))
   var ledger = Ledger<Int, Int>.new(space, :highest, 10_000, none), rng = random.new(seed)
-  var current = Scored { row: List.filled(sizes.size, 0), score: 0 }
+  var current = Scored { row: List.filled(space.free.size, 0), score: 0 }
   climb(edit current, edit ledger, edit rng, candidate => candidate.sum())
-  expect current.row == sizes.map(size => size - 1)
+  expect space.candidate(current.row) == sizes.map(size => size - 1)
   expect ledger.evaluations() == sizes.sum(size => size - 1)
 }
 

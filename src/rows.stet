@@ -1,5 +1,5 @@
-// Rows, and the ways to make and store them. A row holds, for each position, the index of one of
-// the values that are allowed there. In this module, sizes says how many each position has.
+// Rows, and the ways to make and store them. A row holds, for each free position, the index of one
+// of the values that are allowed there. In this module, sizes says how many each position has.
 import random { Rng }
 
 part proofs/rows

@@ -18,7 +18,7 @@ pub fn run<Value: Owned + Equal + Copy, Score: Owned + Ordered + Copy, E>(
 ) -> Findings fails E | ScoreIsNan {
   claim terminates
   claim if succeeds {
-    findings.are_sound(result.tree, result.groups, result.confirmed, ledger.space.sizes.size)
+    findings.are_sound(result.tree, result.groups, result.confirmed, ledger.space.values.size)
   }
 
   claim before evaluate<Value, Score>(candidate) { (old ledger).may_ask(candidate) } except [score]
@@ -61,7 +61,7 @@ pub fn run<Value: Owned + Equal + Copy, Score: Owned + Ordered + Copy, E>(
     prove ledger.budget == old ledger.budget and spent < ledger.evaluations() <= ledger.budget
   }
 
-  Findings.new(pyramid.members(), peaks, ledger.space.sizes.size)
+  Findings.new(pyramid.members(), peaks, ledger.space.free, ledger.space.values.size)
 }
 
 // No row is in it twice, so that one common row can't crowd out the rest. keys has each one's key.

@@ -14,13 +14,18 @@ InvalidChoices is Shown {
 }
 
 // Each position has at least one value, and has none twice, so different rows stand for different
-// candidates.
+// candidates. A position with just one is pinned, and is left out of the rows, so that the search
+// spends no time on it. free has the other positions, and sizes says how many values each has.
 pub type Space<Value: Owned + Equal + Copy> {
   pub readonly values: List<List<Value>>,
+  pub readonly free: List<Int>,
   pub readonly sizes: List<Int>,
 }
-  claim @sizes.size == @values.size
-  claim every position, listed in @values { @sizes[position] == listed.size and listed.size >= 1 }
+  claim @sizes.size == @free.size and @free.all_distinct(position => position)
+  claim every at, position in @free {
+    0 <= position < @values.size and @sizes[at] == @values[position].size and @sizes[at] >= 2
+  }
+  claim every position, listed in @values { listed.size == 1 or @free.has(position) }
   claim every listed in @values { has_no_repeats(listed) }
   // None is NaN.
   claim every listed in @values {
@@ -46,8 +51,10 @@ pub fn Space.new<Value: Owned + Equal + Copy>(allowed: [List<Value>]) -> Space<V
     values.push(without_repeats(listed))
   }
 
-  sizes = values.map(distinct => distinct.size)
-  Space { values, sizes }
+  free =
+    List.filled_by(values.size, position => position).filter(position => values[position].size > 1)
+  sizes = free.map(position => values[position].size)
+  Space { values, free, sizes }
 }
 
 fn without_repeats<Value: Owned + Equal + Copy>(listed: [Value]) -> List<Value> {
@@ -66,7 +73,9 @@ pub fn Space.candidate(self, row: [Int]) -> List<Value> {
   proved require rows.fits(row, @sizes)
   claim allows(@values, result) and @row_of(result) == row
 
-  List.filled_by(row.size, position => @values[position][row[position]])
+  var candidate = @values.map(listed => listed[0])
+  for at, position in @free { candidate[position] = @values[position][row[at]] }
+  candidate
 }
 
 // Whether each of a candidate's values is among those that are allowed at its position.
@@ -79,8 +88,8 @@ pub spec fn allows<Value: Exact + Equal>(allowed: [List<Value>], candidate: [Val
 pub spec fn Space.row_of(self, candidate: [Value]) -> [Int] {
   opaque
 
-  range_list(0, min(candidate.size, @values.size))
-    .map(position => @values[position].find(candidate[position]) else -1)
+  if candidate.size != @values.size { return [] }
+  @free.map(position => @values[position].find(candidate[position]) else -1)
 }
 
 pub proof fn equal_candidates_share_a_row<Value: Owned + Equal + Copy>(
@@ -90,6 +99,16 @@ pub proof fn equal_candidates_share_a_row<Value: Owned + Equal + Copy>(
 ) {
   about space.row_of(one), space.row_of(other)
   claim if one == other { space.row_of(one) == space.row_of(other) }
+}
+
+// A row leaves out the pinned positions, but allowed candidates can't differ there.
+pub proof fn a_row_has_one_candidate<Value: Owned + Equal + Copy>(
+  space: Space<Value>,
+  one: [Value],
+  other: [Value],
+) {
+  require allows(space.values, one), allows(space.values, other)
+  claim if space.row_of(one) == space.row_of(other) { one == other }
 }
 
 spec fn has_no_repeats<Value: Exact + Equal>(values: [Value]) -> Bool {

@@ -1,7 +1,7 @@
-test "a row picks one value at each position" {
+test "a row picks one value at each position that has a choice" {
   space = Space<Text>.new([["oak", "ash"], ["red"], ["s", "m", "l"]])
-  expect space.sizes == [2, 1, 3]
-  expect space.candidate([1, 0, 2]) == ["ash", "red", "l"]
+  expect space.free == [0, 2] and space.sizes == [2, 3]
+  expect space.candidate([1, 2]) == ["ash", "red", "l"]
 }
 
 test "a value that's listed twice counts once" (first: u8, rest: List<u8>) {

@@ -1,4 +1,5 @@
 // A position that allows only one value gives the search nothing to do.
+import linkage
 import random
 import ./problems { Direction, Problem }
 
@@ -26,3 +27,17 @@ test "pinned positions make no difference to what's tried" (
 }
 
 fn unpinned(candidate: [Int]) -> List<Int> { candidate.filter(value => value != -1) }
+
+test "a group is reported by its positions in the whole row" {
+  // Positions 1, 4 and 7 are a trap, and so are 2, 5 and 8.
+  allowed =
+    List.filled_by(10, position => if position % 3 == 0 { [7].list() } else { [0, 1].list() })
+  var rng = random.new(each(0..4))
+  outcome = linkage.maximize(allowed, 100, edit rng, c => [1, 2].sum(first => {
+    on = c[first] + c[first + 3] + c[first + 6]
+    if on == 3 { 3 } else { 2 - on }
+  }))
+
+  expect outcome.best == [7, 1, 1, 7, 1, 1, 7, 1, 1, 7]
+  expect outcome.groups == [[1, 4, 7], [2, 5, 8]]
+}
