@@ -182,7 +182,7 @@ fn optimize<Value: Owned + Equal + Copy, Score: Owned + Ordered + Copy, E>(
   best = record.best else panic("a search scores at least one row")
   candidate = record.space.candidate(best.row)
 
-  // The best row came from a call, and so did each row of a ledger that has them all.
+  // Only this candidate has the best row.
   prove every other: List<Value> {
     if space.allows(record.space.values, other) and record.space.row_of(other) == best.row {
       other == candidate
@@ -191,6 +191,7 @@ fn optimize<Value: Owned + Equal + Copy, Score: Owned + Ordered + Copy, E>(
     space.a_row_has_one_candidate(record.space, other, candidate)
   }
 
+  // The best row came from a call, and so did each row of a ledger that has them all.
   prove any evaluate<Value, Score>(asked) returned found {
     asked == candidate and found == best.score
   }

@@ -91,7 +91,6 @@ fn join_all(order: [Int], edit links: Links) -> List<Cluster> {
 
     // Going to the back keeps the tree balanced where links tie, and so keeps its clusters small.
     slots.push(tip)
-    proof pigeonhole(chain, slot => slot, slots)
   }
 
   tree
