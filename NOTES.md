@@ -4,6 +4,19 @@
 - **Which are "the groups it discovered"?** Clustering always ends in one tree, even when the
   positions have nothing to do with each other. So the answer has the whole tree, the groups that
   stand out in it, and those of the groups that independent climbs confirm.
+- **Should `groups` hold only what's confirmed?** Today it also has guesses, and some are wrong.
+  Positions with many values that the score ignores are often listed as a group. But blocks that are
+  worth nothing until complete can all be in `groups` while almost none is confirmed. Keeping only
+  the confirmed would lose those too.
+- **Should some of the budget go to testing groups directly?** Today they're only read from what the
+  search meets, two positions at a time. So a parity isn't found, and one trap of four switches gives
+  no group even when all 16 candidates are scored.
+- **How wide may a problem be?** There's no limit. The reported tree needs 1.6 GB at 20,000 positions
+  and would need 40 GB at 100,000, after the budget has been spent. It could be made optional. A
+  million values at one position take a minute or two to check for repeats, which is only avoidable
+  if values have to be usable as keys, or the caller vouches for them.
+- **Should a failed scoring call lose the search?** Today it does, with the best candidate so far.
+  The failure could carry that outcome instead.
 - **Is a higher score better?** The spec doesn't say, so there's `maximize` and `minimize`.
 - **What if the scoring function is noisy?** A candidate is never scored twice, so its first score
   stands.
@@ -22,6 +35,8 @@
 
 ## Other rules that a user would notice
 - A value that's listed twice at a position counts once. So do 0.0 and -0.0, since they're equal.
+- The tree is learned from the rows in the pyramid, or from the independent climbs if there are more
+  of those, as there soon are in a small problem.
 - A change that leaves the score the same is kept, but of candidates that tie for best, the first
   one that was scored is returned.
 - A row with no positions has one candidate, the empty one, which is scored once.

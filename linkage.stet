@@ -47,7 +47,7 @@ pub data Outcome<Value: Owned, Score: Owned> {
   // The positions that vary together among the better candidates. Each group has at least two, in
   // ascending order, and no position is in two groups.
   groups: List<List<Int>>,
-  // Those of the groups that also showed in independent climbs. The rest may only have been
+  // Those of the groups that independent climbs also tie together. The rest may only have been
   // inherited together.
   confirmed_groups: List<List<Int>>,
   // The clusters that the groups were chosen from. Position i is at place i, each join comes after
