@@ -1,6 +1,6 @@
 // The candidates that a search may try. The search works on rows of indexes, and this module turns
 // those into the caller's values.
-import ./rows
+import ./rows { Row }
 
 pub type InvalidChoices = no_values(Int) | not_a_number(Int)
 
@@ -76,6 +76,27 @@ pub fn Space.candidate(self, row: [Int]) -> List<Value> {
   var candidate = @values.map(listed => listed[0])
   for at, position in @free { candidate[position] = @values[position][row[at]] }
   candidate
+}
+
+// Returns the row that stands for a candidate, or none if it isn't allowed. Values can only be
+// found by comparing them in turn, so this first tries those of a row that's likely to be much the
+// same.
+pub fn Space.find_row(self, candidate: [Value], likely: [Int]) -> Row? {
+  proved require candidate.size == @values.size and rows.fits(likely, @sizes)
+  claim (result is not none) == allows(@values, candidate)
+  claim if result is some(row) { rows.fits(row, @sizes) and row == @row_of(candidate) }
+
+  for position, listed in @values {
+    if listed.size == 1 and listed[0] != candidate[position] { return none }
+  }
+
+  var row = copy likely
+  for at, position in @free {
+    listed = @values[position]
+    if listed[row[at]] != candidate[position] { row[at] = try listed.find(candidate[position]) }
+  }
+
+  row
 }
 
 // Whether each of a candidate's values is among those that are allowed at its position.

@@ -17,3 +17,16 @@ test "a position with nothing to choose from is refused" {
 test "NaN is refused as a value" {
   expect Space<F64>.new([[0.5], [1.0, 0.0 / 0.0]]) fails :not_a_number(1)
 }
+
+test "a candidate's row is found whichever row was thought likely" {
+  space = Space<Text>.new([["oak", "ash"], ["red"], ["s", "m", "l"]])
+  likely = [each(0..2), each(0..3)]
+  row = [each(0..2), each(0..3)].list()
+  expect space.find_row(space.candidate(row), likely) == row
+}
+
+test "a candidate has no row if a value isn't allowed, even at a pinned position" {
+  space = Space<F64>.new([[0.5, 1.0], [2.0]])
+  nan = 0.0 / 0.0
+  expect space.find_row(each([2.0, 2.0], [0.5, 1.0], [nan, 2.0], [0.5, nan]), [0]) is none
+}
