@@ -4,8 +4,9 @@
 pub module
 
 import random { Rng }
+import ./src/entries
 import ./src/findings { are_sound }
-import ./src/ledger { Goal, Ledger, evaluate, has_scoring_failed }
+import ./src/ledger { Goal, Ledger, a_full_ledger_has_each_candidate, evaluate, has_scoring_failed }
 import ./src/search
 import ./src/space { Space }
 import ./src/tree
@@ -15,6 +16,9 @@ pub type InvalidChoices = space.InvalidChoices
 
 // The scoring function returned NaN. The first evaluation is number 1.
 pub type ScoreIsNan = ledger.ScoreIsNan
+
+// An earlier result has the wrong length or a score of NaN. Each case holds its index, from 0.
+pub type InvalidEntry = entries.InvalidEntry
 
 // There's no best candidate until one has been scored, and no score compares with a target of NaN.
 pub type InvalidLimit = budget_below_one | target_is_nan
@@ -37,8 +41,12 @@ pub type Ending = target_reached | all_scored | budget_spent
 // two vary together, from 0 to 1.
 pub type Cluster = tree.Cluster
 
+// A `candidate` and its `score`.
+pub type Entry<Value: Owned, Score: Owned> = entries.Entry<Value, Score>
+
 pub data Outcome<Value: Owned, Score: Owned> {
-  // The best candidate that was scored. Of several that tie, it's the first.
+  // The best candidate that was scored or is an earlier result. Of several that tie, it's the
+  // first.
   best: List<Value>,
   score: Score,
   // How many times the scoring function was called.
@@ -94,7 +102,7 @@ pub fn maximize<Value: Owned + Equal + Copy, Score: Owned + Ordered + Copy, E>(
     (result.ending == :target_reached) == (target is some(wanted) and result.score >= wanted)
   }
 
-  optimize(:highest, allowed, budget, edit rng, score, target)
+  optimize(:highest, allowed, budget, edit rng, score, target, [])
 }
 
 // The same as maximize, but for the lowest score.
@@ -133,7 +141,35 @@ pub fn minimize<Value: Owned + Equal + Copy, Score: Owned + Ordered + Copy, E>(
     (result.ending == :target_reached) == (target is some(wanted) and result.score <= wanted)
   }
 
-  optimize(:lowest, allowed, budget, edit rng, score, target)
+  optimize(:lowest, allowed, budget, edit rng, score, target, [])
+}
+
+// The same as maximize, but it trusts the earlier results, and never scores them again. They use no
+// budget, and count for the best candidate, the target and the ending. One with a value that's no
+// longer allowed is ignored, and of a candidate that's listed twice, the first score stands.
+pub fn maximize_from<Value: Owned + Equal + Copy, Score: Owned + Ordered + Copy, E>(
+  allowed: [List<Value>],
+  budget: Int,
+  edit rng: Rng,
+  score: fn([Value]) -> Score fails E,
+  target: Score? = none,
+  earlier: [Entry<Value, Score>] = [],
+) -> Outcome<Value, Score> fails E | InvalidChoices | InvalidLimit | InvalidEntry | ScoreIsNan {
+  entries.check(allowed, earlier)
+  optimize(:highest, allowed, budget, edit rng, score, target, earlier)
+}
+
+// The same as maximize_from, but for the lowest score.
+pub fn minimize_from<Value: Owned + Equal + Copy, Score: Owned + Ordered + Copy, E>(
+  allowed: [List<Value>],
+  budget: Int,
+  edit rng: Rng,
+  score: fn([Value]) -> Score fails E,
+  target: Score? = none,
+  earlier: [Entry<Value, Score>] = [],
+) -> Outcome<Value, Score> fails E | InvalidChoices | InvalidLimit | InvalidEntry | ScoreIsNan {
+  entries.check(allowed, earlier)
+  optimize(:lowest, allowed, budget, edit rng, score, target, earlier)
 }
 
 fn optimize<Value: Owned + Equal + Copy, Score: Owned + Ordered + Copy, E>(
@@ -143,6 +179,7 @@ fn optimize<Value: Owned + Equal + Copy, Score: Owned + Ordered + Copy, E>(
   edit rng: Rng,
   score: fn([Value]) -> Score fails E,
   target: Score?,
+  earlier: [Entry<Value, Score>],
 ) -> Outcome<Value, Score> fails E | InvalidChoices | InvalidLimit | ScoreIsNan {
   claim terminates
   claim before evaluate<Value, Score>(candidate) {
@@ -176,19 +213,20 @@ fn optimize<Value: Owned + Equal + Copy, Score: Owned + Ordered + Copy, E>(
   if budget < 1 { fail InvalidLimit.budget_below_one }
   if target != target { fail InvalidLimit.target_is_nan }
 
-  var record = Ledger.new(Space.new(allowed), goal, budget, target)
-  findings = search.run(edit record, edit rng, score)
+  var ledger = Ledger.new(Space.new(allowed), goal, budget, target)
+  ledger.inherit(earlier)
+  findings = search.run(edit ledger, edit rng, score)
 
-  best = record.best else panic("a search scores at least one row")
-  candidate = record.space.candidate(best.row)
+  best = ledger.best else panic("a search scores at least one row")
+  candidate = ledger.space.candidate(best.row)
 
   // Only this candidate has the best row.
   prove every other: List<Value> {
-    if space.allows(record.space.values, other) and record.space.row_of(other) == best.row {
+    if space.allows(ledger.space.values, other) and ledger.space.row_of(other) == best.row {
       other == candidate
     }
   } by {
-    space.a_row_has_one_candidate(record.space, other, candidate)
+    space.a_row_has_one_candidate(ledger.space, other, candidate)
   }
 
   // The best row came from a call, and so did each row of a ledger that has them all.
@@ -197,18 +235,18 @@ fn optimize<Value: Owned + Equal + Copy, Score: Owned + Ordered + Copy, E>(
   }
 
   prove every other: List<Value> {
-    if record.has_scored_all() and space.allows(record.space.values, other) {
+    if ledger.has_scored_all() and space.allows(ledger.space.values, other) {
       any evaluate<Value, Score>(asked) returned _ { asked == other }
     }
   } by {
-    ledger.a_full_ledger_has_each_candidate(record, other)
+    a_full_ledger_has_each_candidate(ledger, other)
   }
 
   Outcome {
     best: candidate,
     score: best.score,
-    evaluations: record.evaluations(),
-    ending: ending_of(record),
+    evaluations: ledger.evaluations(),
+    ending: ending_of(ledger),
     groups: findings.groups,
     confirmed_groups: findings.confirmed,
     tree: findings.tree,
@@ -216,10 +254,10 @@ fn optimize<Value: Owned + Equal + Copy, Score: Owned + Ordered + Copy, E>(
 }
 
 fn ending_of<Value: Owned + Equal + Copy, Score: Owned + Ordered + Copy>(
-  record: Ledger<Value, Score>,
+  ledger: Ledger<Value, Score>,
 ) -> Ending {
-  if record.has_reached_target() { return :target_reached }
-  if record.has_scored_all() { :all_scored } else { :budget_spent }
+  if ledger.has_reached_target() { return :target_reached }
+  if ledger.has_scored_all() { :all_scored } else { :budget_spent }
 }
 
 // The claims above use these. Each call of evaluate is one call of the scoring function. That

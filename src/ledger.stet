@@ -1,5 +1,6 @@
 // The record of what has been scored. Every call of the scoring function is made here, so this is
 // the one place that keeps to the budget and avoids repeats.
+import ./entries { Entry }
 import ./rows { Row }
 import ./space { Space }
 
@@ -29,9 +30,13 @@ pub type Ledger<Value: Owned + Equal + Copy, Score: Owned + Ordered + Copy> {
   pub readonly budget: Budget,
   pub readonly target: Score?,
   pub readonly best: Scored<Score>?,
+  // The scores of the earlier results, and of the calls. spent counts just the calls.
   scores: Map<List<Int>, Score>,
+  spent: Size = 0,
+  // The keys of the earlier results that the search hasn't come to yet.
+  unmet: Set<List<Int>> = Set(),
 }
-  claim @scores.size <= @budget
+  claim @spent <= @budget and @spent <= @scores.size
   claim every _, known in @scores { known == known }  // None is NaN.
   claim every key, _ in @scores { rows.all_keys(@space.sizes).has(key) }
   claim (@best is none) == (@scores.size == 0)
@@ -49,19 +54,37 @@ pub fn Ledger.new(
   Ledger { space, goal, budget, target, best: none, scores: Map() }
 }
 
-pub fn Ledger.evaluations(self) -> Size { @scores.size }
+// Takes in the first score of each earlier result that's still allowed.
+pub fn Ledger.inherit(edit self, earlier: [Entry<Value, Score>]) {
+  proved require entries.are_well_formed(earlier, @space.values.size)
 
-pub fn Ledger.has_scored(self, row: [Int]) -> Bool {
-  claim result == (@recall(row) is not none)
+  // In a record, most candidates are much like the one before.
+  var row = List.filled(@space.sizes.size, 0)
+  for entry in earlier {
+    row = @space.find_row(entry.candidate, row) else continue
+    key = rows.pack(row, @space.sizes)
+    if @scores.has(key) { continue }
+    @unmet.add(key)
+    @remember(key, row, entry.score)
+  }
+}
 
-  @scores.has(rows.pack(row, @space.sizes))
+pub fn Ledger.evaluations(self) -> Size { @spent }
+
+// Whether this search has been given the row's score. An earlier result counts as new until then,
+// so that a search takes the same course whether its scores come from calls or from a record.
+pub fn Ledger.has_met(self, row: [Int]) -> Bool {
+  claim result == @is_met(row)
+
+  key = rows.pack(row, @space.sizes)
+  @scores.has(key) and not @unmet.has(key)
 }
 
 pub fn Ledger.has_scored_all(self) -> Bool {
   claim result == @has_scored_first(rows.product_of(@space.sizes))
 
   proof counting_tells_if_all_are_scored(self)
-  @evaluations() == rows.count(@space.sizes)
+  @scores.size == rows.count(@space.sizes)
 }
 
 pub fn Ledger.has_reached_target(self) -> Bool {
@@ -83,21 +106,33 @@ pub fn Ledger.score_of<Value, Score, E>(
   claim if fails { has_scoring_failed<Value, Score>() } except [score]
   claim if succeeds { result == @recall(row) }
   claim if succeeds and not (old self).is_closed() { result is not none }
-  claim if succeeds and not (old self).is_closed() and (old self).recall(row) is none {
-    @evaluations() > (old self).evaluations()
+  claim if succeeds and not (old self).is_closed() and not (old self).is_met(row) {
+    @steps_left() < (old self).steps_left()
   }
 
   key = rows.pack(row, @space.sizes)
-  if @scores.get(key) is some(known) { return known }
+  if @scores.get(key) is some(known) {
+    @unmet.swap_remove(key)
+    return known
+  }
+
   if @is_closed() { return none }
 
   found = evaluate(@space.candidate(row), score)
   if found != found { fail ScoreIsNan { evaluation: @evaluations() + 1 } }
+  @remember(key, row, found)
+  @spent += 1
+  found
+}
+
+fn Ledger.remember(edit self, take key: List<Int>, row: [Int], found: Score) {
+  proved require rows.fits(row, @space.sizes) and key == rows.key_of(row, @space.sizes)
+  proved require not @scores.has(key) and found == found
+
   proof rows.all_keys_has_each_row(row, @space.sizes)
   @scores.put(key, found)
-  if @best is some(best) and not @goal.prefers(found, best.score) { return found }
+  if @best is some(best) and not @goal.prefers(found, best.score) { return }
   @best = Scored { row, score: found }
-  found
 }
 
 // A claim can't name the calls of a function parameter, so it names this function's instead. Never
@@ -112,6 +147,13 @@ pub fn evaluate<Value, Score, E>(candidate: [Value], score: fn([Value]) -> Score
 pub spec fn Ledger.recall(self, row: [Int]) -> Score? {
   @scores.get(rows.key_of(row, @space.sizes))
 }
+
+pub spec fn Ledger.is_met(self, row: [Int]) -> Bool {
+  @recall(row) is not none and not @unmet.has(rows.key_of(row, @space.sizes))
+}
+
+// The most rows that the search can still meet for the first time.
+pub spec fn Ledger.steps_left(self) -> Int { @budget - @spent + @unmet.size }
 
 // Whether every row below this rank has been scored.
 pub spec fn Ledger.has_scored_first(self, rank: Int) -> Bool {
@@ -131,7 +173,7 @@ pub spec fn has_scoring_failed<Value: Owned, Score: Owned + Ordered>() -> Bool {
 
 // Whether the scoring function may be given this candidate next, in a step that began with self.
 pub spec fn Ledger.may_ask(self, candidate: [Value]) -> Bool {
-  @scores.size + evaluate.calls.size < @budget
+  @spent + evaluate.calls.size < @budget
     and space.allows(@space.values, candidate)
     and @recall(@space.row_of(candidate)) is none
     and not @has_reached_target()
@@ -148,7 +190,8 @@ pub spec fn Ledger.accounts_for_calls_since(self, start: Ledger<Value, Score>) -
     and @goal == start.goal
     and @budget == start.budget
     and identical(@target, start.target)
-    and @scores.size == start.scores.size + evaluate.calls.size
+    and @spent == start.spent + evaluate.calls.size
+    and @unmet.size <= start.unmet.size
     and evaluate never failed
     and (every key: List<Int> {
       if start.scores.has(key) { @scores.get(key) == start.scores.get(key) }

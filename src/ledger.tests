@@ -20,7 +20,7 @@ test "it scores each new row once, until the budget is spent" (
     })
 
     expect answer == if can_answer { some(number) } else { none }
-    expect ledger.has_scored([tens, ones]) == can_answer
+    expect ledger.has_met([tens, ones]) == can_answer
   }
 
   expect ledger.evaluations() == seen.size

@@ -30,26 +30,29 @@ pub fn run<Value: Owned + Equal + Copy, Score: Owned + Ordered + Copy, E>(
 
   var pyramid = Pyramid {}, peaks = List<Row>(), rank = 0
   while not ledger.is_closed() {
-    // Every round spends some budget, so there can't be more rounds than that.
-    decreases ledger.budget - ledger.evaluations()
+    // Every round spends some budget, or comes to an earlier result.
+    decreases ledger.steps_left()
     invariant ledger.accounts_for_calls_since(old ledger)
     invariant ledger.has_scored_first(rank)
 
-    spec spent = ledger.evaluations()
+    spec steps_left = ledger.steps_left()
     row = rows.draw(ledger.space.sizes, edit rng)
 
+    // If earlier results cover the rest, there's no need to come to each of them.
+    if ledger.has_scored_all() { break }
+
     // A remembered score costs no budget, so the search would never end if it kept meeting those.
-    // This makes every round score something new.
-    if ledger.has_scored(row) {
-      unscored = next_unscored(ledger, edit rank) else break
-      _ = ledger.score_of(unscored, score)
+    // This makes every round meet something new.
+    if ledger.has_met(row) {
+      unmet = next_unmet(ledger, edit rank) else break
+      _ = ledger.score_of(unmet, score)
     }
 
     found = ledger.score_of(row, score) else break
     prove ledger.accounts_for_calls_since(old ledger)
 
-    // By now the round has scored something new, and what follows can only add to that.
-    prove ledger.evaluations() > spent
+    // By now the round has met something new, and what follows can only add to that.
+    prove ledger.steps_left() < steps_left
     var current = Scored { row, score: found }
     moves.climb(edit current, edit ledger, edit rng, score)
     prove ledger.accounts_for_calls_since(old ledger)
@@ -58,7 +61,7 @@ pub fn run<Value: Owned + Equal + Copy, Score: Owned + Ordered + Copy, E>(
     pyramid.ascend(current, edit ledger, edit rng, score)
 
     // The loop's measure has fallen.
-    prove ledger.budget == old ledger.budget and spent < ledger.evaluations() <= ledger.budget
+    prove 0 <= ledger.steps_left() < steps_left
   }
 
   Findings.new(pyramid.members(), peaks, ledger.space.free, ledger.space.values.size)
@@ -128,8 +131,8 @@ fn Pyramid.admit(edit self, height: Int, row: [Int], sizes: [Int], edit rng: Rng
   @levels[height].add(row, edit rng)
 }
 
-// Moves rank on to the first row that hasn't been scored. A whole search passes each row only once.
-fn next_unscored<Value: Owned + Equal + Copy, Score: Owned + Ordered + Copy>(
+// Moves rank on to the first row that hasn't been met. A whole search passes each row only once.
+fn next_unmet<Value: Owned + Equal + Copy, Score: Owned + Ordered + Copy>(
   ledger: Ledger<Value, Score>,
   edit rank: Int,
 ) -> Row? {
@@ -141,12 +144,12 @@ fn next_unscored<Value: Owned + Equal + Copy, Score: Owned + Ordered + Copy>(
   }
 
   claim if result is some(row) {
-    rows.fits(row, ledger.space.sizes) and ledger.recall(row) is none
+    rows.fits(row, ledger.space.sizes) and not ledger.is_met(row)
   }
 
   while rank < rows.count(ledger.space.sizes) {
     row = rows.at_rank(ledger.space.sizes, rank)
-    if not ledger.has_scored(row) { return row }
+    if not ledger.has_met(row) { return row }
     rank += 1
   }
 

@@ -1,8 +1,12 @@
 // Generated problems, and a way to search one that records what the search asked about.
-import linkage { Outcome }
+import linkage { Entry, Outcome }
 import random
 
 pub type Direction = maximize | minimize
+
+pub fn Direction.sign(self) -> Int {
+  if self == :maximize { 1 } else { -1 }
+}
 
 // Allowed values are digits, from 0 to 3.
 pub data Problem { allowed: List<List<Int>>, seed: u32 }
@@ -46,6 +50,40 @@ pub fn Problem.search(
       linkage.maximize(@allowed, budget, edit rng, c => logged(c, edit asked, score), target)
     :minimize =>
       linkage.minimize(@allowed, budget, edit rng, c => logged(c, edit asked, score), target)
+  }
+
+  Search { outcome, asked }
+}
+
+// What a search is given to carry on from.
+pub data Work { earlier: List<Entry<Int, Int>> = [] }
+
+pub fn Problem.search_from(
+  self,
+  work: Work,
+  direction: Direction,
+  budget: Int,
+  target: Int?,
+  score: fn([Int]) -> Int,
+) -> Search {
+  var asked = List<List<Int>>(), rng = random.new(@seed)
+  outcome = match direction {
+    :maximize => linkage.maximize_from(
+      @allowed,
+      budget,
+      edit rng,
+      c => logged(c, edit asked, score),
+      target,
+      work.earlier,
+    )
+    :minimize => linkage.minimize_from(
+      @allowed,
+      budget,
+      edit rng,
+      c => logged(c, edit asked, score),
+      target,
+      work.earlier,
+    )
   }
 
   Search { outcome, asked }
