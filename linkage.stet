@@ -17,7 +17,8 @@ pub type InvalidChoices = space.InvalidChoices
 // The scoring function returned NaN. The first evaluation is number 1.
 pub type ScoreIsNan = ledger.ScoreIsNan
 
-// An earlier result has the wrong length or a score of NaN. Each case holds its index, from 0.
+// An earlier result has the wrong length or a score of NaN, or a start has the wrong length or a
+// value that isn't allowed. Each case names the list, and holds the entry's index in it, from 0.
 pub type InvalidEntry = entries.InvalidEntry
 
 // There's no best candidate until one has been scored, and no score compares with a target of NaN.
@@ -102,7 +103,7 @@ pub fn maximize<Value: Owned + Equal + Copy, Score: Owned + Ordered + Copy, E>(
     (result.ending == :target_reached) == (target is some(wanted) and result.score >= wanted)
   }
 
-  optimize(:highest, allowed, budget, edit rng, score, target, [])
+  optimize(:highest, allowed, budget, edit rng, score, target, [], [])
 }
 
 // The same as maximize, but for the lowest score.
@@ -141,12 +142,14 @@ pub fn minimize<Value: Owned + Equal + Copy, Score: Owned + Ordered + Copy, E>(
     (result.ending == :target_reached) == (target is some(wanted) and result.score <= wanted)
   }
 
-  optimize(:lowest, allowed, budget, edit rng, score, target, [])
+  optimize(:lowest, allowed, budget, edit rng, score, target, [], [])
 }
 
 // The same as maximize, but it trusts the earlier results, and never scores them again. They use no
 // budget, and count for the best candidate, the target and the ending. One with a value that's no
 // longer allowed is ignored, and of a candidate that's listed twice, the first score stands.
+//
+// It scores the starts first, in order, and climbs from each before it draws a random candidate.
 pub fn maximize_from<Value: Owned + Equal + Copy, Score: Owned + Ordered + Copy, E>(
   allowed: [List<Value>],
   budget: Int,
@@ -154,9 +157,10 @@ pub fn maximize_from<Value: Owned + Equal + Copy, Score: Owned + Ordered + Copy,
   score: fn([Value]) -> Score fails E,
   target: Score? = none,
   earlier: [Entry<Value, Score>] = [],
+  starts: [List<Value>] = [],
 ) -> Outcome<Value, Score> fails E | InvalidChoices | InvalidLimit | InvalidEntry | ScoreIsNan {
-  entries.check(allowed, earlier)
-  optimize(:highest, allowed, budget, edit rng, score, target, earlier)
+  entries.check(allowed, earlier, starts)
+  optimize(:highest, allowed, budget, edit rng, score, target, earlier, starts)
 }
 
 // The same as maximize_from, but for the lowest score.
@@ -167,9 +171,10 @@ pub fn minimize_from<Value: Owned + Equal + Copy, Score: Owned + Ordered + Copy,
   score: fn([Value]) -> Score fails E,
   target: Score? = none,
   earlier: [Entry<Value, Score>] = [],
+  starts: [List<Value>] = [],
 ) -> Outcome<Value, Score> fails E | InvalidChoices | InvalidLimit | InvalidEntry | ScoreIsNan {
-  entries.check(allowed, earlier)
-  optimize(:lowest, allowed, budget, edit rng, score, target, earlier)
+  entries.check(allowed, earlier, starts)
+  optimize(:lowest, allowed, budget, edit rng, score, target, earlier, starts)
 }
 
 fn optimize<Value: Owned + Equal + Copy, Score: Owned + Ordered + Copy, E>(
@@ -180,6 +185,7 @@ fn optimize<Value: Owned + Equal + Copy, Score: Owned + Ordered + Copy, E>(
   score: fn([Value]) -> Score fails E,
   target: Score?,
   earlier: [Entry<Value, Score>],
+  starts: [List<Value>],
 ) -> Outcome<Value, Score> fails E | InvalidChoices | InvalidLimit | ScoreIsNan {
   claim terminates
   claim before evaluate<Value, Score>(candidate) {
@@ -215,7 +221,7 @@ fn optimize<Value: Owned + Equal + Copy, Score: Owned + Ordered + Copy, E>(
 
   var ledger = Ledger.new(Space.new(allowed), goal, budget, target)
   ledger.inherit(earlier)
-  findings = search.run(edit ledger, edit rng, score)
+  findings = search.run(edit ledger, entries.rows_of(starts, ledger.space), edit rng, score)
 
   best = ledger.best else panic("a search scores at least one row")
   candidate = ledger.space.candidate(best.row)

@@ -13,9 +13,11 @@ import ./rows { Row }
 // Searches until the ledger closes, or every row has been scored.
 pub fn run<Value: Owned + Equal + Copy, Score: Owned + Ordered + Copy, E>(
   edit ledger: Ledger<Value, Score>,
+  starts: [Row],
   edit rng: Rng,
   score: fn([Value]) -> Score fails E,
 ) -> Findings fails E | ScoreIsNan {
+  proved require every start in starts { rows.fits(start, ledger.space.sizes) }
   claim terminates
   claim if succeeds {
     findings.are_sound(result.tree, result.groups, result.confirmed, ledger.space.values.size)
@@ -29,6 +31,7 @@ pub fn run<Value: Owned + Equal + Copy, Score: Owned + Ordered + Copy, E>(
   }
 
   var pyramid = Pyramid {}, peaks = List<Row>(), rank = 0
+  pyramid.begin_with(starts, edit ledger, edit rng, score)
   while not ledger.is_closed() {
     // Every round spends some budget, or comes to an earlier result.
     decreases ledger.steps_left()
@@ -74,6 +77,40 @@ fn Pyramid.members(self) -> List<Row> { @levels.flat_map(level => level.members)
 
 spec fn Pyramid.fits(self, sizes: [Int]) -> Bool {
   every level in @levels { level.fits(sizes) }
+}
+
+// Scores all the starts, and then climbs from each and mixes it. They may resemble each other, so
+// their climbs aren't among the peaks, which have to be independent to confirm a group.
+fn Pyramid.begin_with<Value: Owned + Equal + Copy, Score: Owned + Ordered + Copy, E>(
+  edit self,
+  starts: [Row],
+  edit ledger: Ledger<Value, Score>,
+  edit rng: Rng,
+  score: fn([Value]) -> Score fails E,
+) fails E | ScoreIsNan {
+  proved require @fits(ledger.space.sizes)
+  proved require every start in starts { rows.fits(start, ledger.space.sizes) }
+  claim terminates
+  claim before evaluate<Value, Score>(candidate) { (old ledger).may_ask(candidate) } except [score]
+  claim if succeeds { ledger.accounts_for_calls_since(old ledger) } except [score]
+  claim if fails { has_scoring_failed<Value, Score>() } except [score]
+  claim if succeeds { @fits(ledger.space.sizes) }
+
+  for row in starts {
+    invariant ledger.accounts_for_calls_since(old ledger)
+
+    _ = ledger.score_of(row, score)
+  }
+
+  for row in starts {
+    invariant ledger.accounts_for_calls_since(old ledger) and @fits(ledger.space.sizes)
+
+    found = ledger.score_of(row, score) else return
+    var current = Scored { row, score: found }
+    moves.climb(edit current, edit ledger, edit rng, score)
+    if ledger.is_closed() { return }
+    @ascend(current, edit ledger, edit rng, score)
+  }
 }
 
 fn Pyramid.ascend<Value: Owned + Equal + Copy, Score: Owned + Ordered + Copy, E>(

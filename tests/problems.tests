@@ -34,6 +34,15 @@ pub fn scattered(width: Size, free: Size, seed: u32) -> Problem {
   Problem { allowed, seed }
 }
 
+pub fn switches(width: Size, seed: u32) -> Problem {
+  Problem { allowed: List.filled(width, [0, 1].list()), seed }
+}
+
+// Each five switches are worth 5 when all are on, and otherwise 4 less the number that are on.
+pub fn traps(candidate: [Int]) -> Int {
+  candidate.chunks(5).map(block => if block.sum() == 5 { 5 } else { 4 - block.sum() }).sum()
+}
+
 // asked has the candidates that were scored, in order.
 pub data Search { outcome: Outcome<Int, Int>, asked: List<List<Int>> }
 
@@ -56,7 +65,7 @@ pub fn Problem.search(
 }
 
 // What a search is given to carry on from.
-pub data Work { earlier: List<Entry<Int, Int>> = [] }
+pub data Work { earlier: List<Entry<Int, Int>> = [], starts: List<List<Int>> = [] }
 
 pub fn Problem.search_from(
   self,
@@ -75,6 +84,7 @@ pub fn Problem.search_from(
       c => logged(c, edit asked, score),
       target,
       work.earlier,
+      work.starts,
     )
     :minimize => linkage.minimize_from(
       @allowed,
@@ -83,6 +93,7 @@ pub fn Problem.search_from(
       c => logged(c, edit asked, score),
       target,
       work.earlier,
+      work.starts,
     )
   }
 
