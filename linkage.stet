@@ -45,6 +45,11 @@ pub type Cluster = tree.Cluster
 // A `candidate` and its `score`.
 pub type Entry<Value: Owned, Score: Owned> = entries.Entry<Value, Score>
 
+// The work done so far, as plain data. `entries` has the earlier results as they were given, and
+// then each new candidate with its score, in the order scored. `best` is the best of those that the
+// last search counted, if there were any. A search only writes that, and never reads it.
+pub type Record<Value: Owned, Score: Owned> = entries.Record<Value, Score>
+
 pub data Outcome<Value: Owned, Score: Owned> {
   // The best candidate that was scored or is an earlier result. Of several that tie, it's the
   // first.
@@ -103,7 +108,8 @@ pub fn maximize<Value: Owned + Equal + Copy, Score: Owned + Ordered + Copy, E>(
     (result.ending == :target_reached) == (target is some(wanted) and result.score >= wanted)
   }
 
-  optimize(:highest, allowed, budget, edit rng, score, target, [], [])
+  var record = Record<Value, Score> {}
+  optimize(:highest, allowed, budget, edit rng, score, target, [], edit record, is_recording: false)
 }
 
 // The same as maximize, but for the lowest score.
@@ -142,7 +148,8 @@ pub fn minimize<Value: Owned + Equal + Copy, Score: Owned + Ordered + Copy, E>(
     (result.ending == :target_reached) == (target is some(wanted) and result.score <= wanted)
   }
 
-  optimize(:lowest, allowed, budget, edit rng, score, target, [], [])
+  var record = Record<Value, Score> {}
+  optimize(:lowest, allowed, budget, edit rng, score, target, [], edit record, is_recording: false)
 }
 
 // The same as maximize, but it trusts the earlier results, and never scores them again. They use no
@@ -156,11 +163,22 @@ pub fn maximize_from<Value: Owned + Equal + Copy, Score: Owned + Ordered + Copy,
   edit rng: Rng,
   score: fn([Value]) -> Score fails E,
   target: Score? = none,
-  earlier: [Entry<Value, Score>] = [],
+  take earlier: List<Entry<Value, Score>> = [],
   starts: [List<Value>] = [],
 ) -> Outcome<Value, Score> fails E | InvalidChoices | InvalidLimit | InvalidEntry | ScoreIsNan {
   entries.check(allowed, earlier, starts)
-  optimize(:highest, allowed, budget, edit rng, score, target, earlier, starts)
+  var record = Record { entries: earlier }
+  optimize(
+    :highest,
+    allowed,
+    budget,
+    edit rng,
+    score,
+    target,
+    starts,
+    edit record,
+    is_recording: false,
+  )
 }
 
 // The same as maximize_from, but for the lowest score.
@@ -170,13 +188,77 @@ pub fn minimize_from<Value: Owned + Equal + Copy, Score: Owned + Ordered + Copy,
   edit rng: Rng,
   score: fn([Value]) -> Score fails E,
   target: Score? = none,
-  earlier: [Entry<Value, Score>] = [],
+  take earlier: List<Entry<Value, Score>> = [],
   starts: [List<Value>] = [],
 ) -> Outcome<Value, Score> fails E | InvalidChoices | InvalidLimit | InvalidEntry | ScoreIsNan {
   entries.check(allowed, earlier, starts)
-  optimize(:lowest, allowed, budget, edit rng, score, target, earlier, starts)
+  var record = Record { entries: earlier }
+  optimize(
+    :lowest,
+    allowed,
+    budget,
+    edit rng,
+    score,
+    target,
+    starts,
+    edit record,
+    is_recording: false,
+  )
 }
 
+// The same as maximize_from, with the record's entries as the earlier results. It adds each new
+// score to the record and sets its best, even if score then fails or gives NaN. To carry the search
+// on, call this again with that record, a new rng from the same seed, and the same choices, starts
+// and target.
+pub fn maximize_recorded<Value: Owned + Equal + Copy, Score: Owned + Ordered + Copy, E>(
+  allowed: [List<Value>],
+  budget: Int,
+  edit rng: Rng,
+  score: fn([Value]) -> Score fails E,
+  edit record: Record<Value, Score>,
+  target: Score? = none,
+  starts: [List<Value>] = [],
+) -> Outcome<Value, Score> fails E | InvalidChoices | InvalidLimit | InvalidEntry | ScoreIsNan {
+  entries.check(allowed, record.entries, starts)
+  optimize(
+    :highest,
+    allowed,
+    budget,
+    edit rng,
+    score,
+    target,
+    starts,
+    edit record,
+    is_recording: true,
+  )
+}
+
+// The same as maximize_recorded, but for the lowest score.
+pub fn minimize_recorded<Value: Owned + Equal + Copy, Score: Owned + Ordered + Copy, E>(
+  allowed: [List<Value>],
+  budget: Int,
+  edit rng: Rng,
+  score: fn([Value]) -> Score fails E,
+  edit record: Record<Value, Score>,
+  target: Score? = none,
+  starts: [List<Value>] = [],
+) -> Outcome<Value, Score> fails E | InvalidChoices | InvalidLimit | InvalidEntry | ScoreIsNan {
+  entries.check(allowed, record.entries, starts)
+  optimize(
+    :lowest,
+    allowed,
+    budget,
+    edit rng,
+    score,
+    target,
+    starts,
+    edit record,
+    is_recording: true,
+  )
+}
+
+// The record's entries are the earlier results. The caller checks those and the starts, so that
+// maximize and minimize can't fail with InvalidEntry.
 fn optimize<Value: Owned + Equal + Copy, Score: Owned + Ordered + Copy, E>(
   goal: Goal,
   allowed: [List<Value>],
@@ -184,8 +266,9 @@ fn optimize<Value: Owned + Equal + Copy, Score: Owned + Ordered + Copy, E>(
   edit rng: Rng,
   score: fn([Value]) -> Score fails E,
   target: Score?,
-  earlier: [Entry<Value, Score>],
   starts: [List<Value>],
+  edit record: Record<Value, Score>,
+  is_recording: Bool,
 ) -> Outcome<Value, Score> fails E | InvalidChoices | InvalidLimit | ScoreIsNan {
   claim terminates
   claim before evaluate<Value, Score>(candidate) {
@@ -219,10 +302,15 @@ fn optimize<Value: Owned + Equal + Copy, Score: Owned + Ordered + Copy, E>(
   if budget < 1 { fail InvalidLimit.budget_below_one }
   if target != target { fail InvalidLimit.target_is_nan }
 
-  var ledger = Ledger.new(Space.new(allowed), goal, budget, target)
-  ledger.inherit(earlier)
-  findings = search.run(edit ledger, entries.rows_of(starts, ledger.space), edit rng, score)
+  var ledger = Ledger.new(Space.new(allowed), goal, budget, target, is_recording)
+  ledger.inherit(record.entries)
+  start_rows = entries.rows_of(starts, ledger.space)
+  findings = search.run(edit ledger, start_rows, edit rng, score) catch problem {
+    ledger.write_to(edit record)
+    fail problem
+  }
 
+  ledger.write_to(edit record)
   best = ledger.best else panic("a search scores at least one row")
   candidate = ledger.space.candidate(best.row)
 

@@ -1,8 +1,13 @@
-// The earlier work that a caller hands to a search.
+// The earlier work that a caller hands to a search, and the record that it gets back.
 import ./rows { Row }
 import ./space { Space }
 
 pub data Entry<Value: Owned, Score: Owned> { candidate: List<Value>, score: Score }
+
+pub data Record<Value: Owned, Score: Owned> {
+  entries: List<Entry<Value, Score>> = [],
+  best: Entry<Value, Score>? = none,
+}
 
 // Each case holds the entry's index in its list.
 pub type InvalidEntry =

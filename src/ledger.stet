@@ -1,6 +1,6 @@
-// The record of what has been scored. Every call of the scoring function is made here, so this is
+// Keeps track of what has been scored. Every call of the scoring function is made here, so this is
 // the one place that keeps to the budget and avoids repeats.
-import ./entries { Entry }
+import ./entries { Entry, Record }
 import ./rows { Row }
 import ./space { Space }
 
@@ -35,6 +35,10 @@ pub type Ledger<Value: Owned + Equal + Copy, Score: Owned + Ordered + Copy> {
   spent: Size = 0,
   // The keys of the earlier results that the search hasn't come to yet.
   unmet: Set<List<Int>> = Set(),
+  // Each call with its score, in order. Whole candidates take far more memory than keys, so this
+  // stays empty unless the caller wants a record.
+  pub readonly is_recording: Bool,
+  pub readonly recorded: List<Entry<Value, Score>> = [],
 }
   claim @spent <= @budget and @spent <= @scores.size
   claim every _, known in @scores { known == known }  // None is NaN.
@@ -50,8 +54,9 @@ pub fn Ledger.new(
   goal: Goal,
   budget: Budget,
   take target: Score?,
+  is_recording: Bool = false,
 ) -> Ledger<Value, Score> {
-  Ledger { space, goal, budget, target, best: none, scores: Map() }
+  Ledger { space, goal, budget, target, best: none, scores: Map(), is_recording }
 }
 
 // Takes in the first score of each earlier result that's still allowed.
@@ -118,10 +123,12 @@ pub fn Ledger.score_of<Value, Score, E>(
 
   if @is_closed() { return none }
 
-  found = evaluate(@space.candidate(row), score)
+  candidate = @space.candidate(row)
+  found = evaluate(candidate, score)
   if found != found { fail ScoreIsNan { evaluation: @evaluations() + 1 } }
   @remember(key, row, found)
   @spent += 1
+  if @is_recording { @recorded.push(Entry { candidate, score: found }) }
   found
 }
 
@@ -133,6 +140,13 @@ fn Ledger.remember(edit self, take key: List<Int>, row: [Int], found: Score) {
   @scores.put(key, found)
   if @best is some(best) and not @goal.prefers(found, best.score) { return }
   @best = Scored { row, score: found }
+}
+
+// Moves the recorded calls to the end of a record, and gives it the best candidate so far.
+pub fn Ledger.write_to(edit self, edit record: Record<Value, Score>) {
+  record.entries.append(replace(edit @recorded, []))
+  record.best =
+    @best.map(best => Entry { candidate: @space.candidate(best.row), score: best.score })
 }
 
 // A claim can't name the calls of a function parameter, so it names this function's instead. Never

@@ -1,5 +1,5 @@
 // A search that's given earlier results.
-import linkage { Entry, InvalidEntry, Outcome }
+import linkage { Entry, InvalidEntry, Outcome, Record }
 import random
 import ./problems { Direction, Problem, Work }
 
@@ -34,6 +34,15 @@ test "an earlier result that's no longer allowed is ignored" (direction: Directi
   search = two_switches([0]).search_from(work, direction, 10, none, _ => 7 * sign)
   expect search.asked == [[0, 1]] and search.outcome.ending == :all_scored
   expect search.outcome.best == [0, 1] and search.outcome.score == 7 * sign
+}
+
+test "earlier results stay in the record as they were given" (direction: Direction) {
+  sign = direction.sign()
+  (first, size) = each(([0, 1].list(), 5), ([0].list(), 4))
+  var record = Record { entries: three_results(sign) }
+  search = two_switches(first).search_recorded(edit record, [], direction, 10, none, _ => 7 * sign)
+  expect record.entries == three_results(sign) + search.asked.map(c => entry(c, 7 * sign))
+  expect record.entries.size == size and record.best == entry(search.outcome.best, 7 * sign)
 }
 
 test "nothing is scored if earlier results cover every candidate" (direction: Direction) {

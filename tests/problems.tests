@@ -1,5 +1,5 @@
 // Generated problems, and a way to search one that records what the search asked about.
-import linkage { Entry, Outcome }
+import linkage { Entry, Outcome, Record }
 import random
 
 pub type Direction = maximize | minimize
@@ -94,6 +94,41 @@ pub fn Problem.search_from(
       target,
       work.earlier,
       work.starts,
+    )
+  }
+
+  Search { outcome, asked }
+}
+
+// Runs one part of a search, and adds to the record.
+pub fn Problem.search_recorded(
+  self,
+  edit record: Record<Int, Int>,
+  starts: [List<Int>],
+  direction: Direction,
+  budget: Int,
+  target: Int?,
+  score: fn([Int]) -> Int,
+) -> Search {
+  var asked = List<List<Int>>(), rng = random.new(@seed)
+  outcome = match direction {
+    :maximize => linkage.maximize_recorded(
+      @allowed,
+      budget,
+      edit rng,
+      c => logged(c, edit asked, score),
+      edit record,
+      target,
+      starts,
+    )
+    :minimize => linkage.minimize_recorded(
+      @allowed,
+      budget,
+      edit rng,
+      c => logged(c, edit asked, score),
+      edit record,
+      target,
+      starts,
     )
   }
 
