@@ -101,14 +101,14 @@ pub fn Problem.search_from(
 }
 
 // Runs one part of a search, and adds to the record.
-pub fn Problem.search_recorded(
+pub fn Problem.search_recorded<E>(
   self,
   edit record: Record<Int, Int>,
   starts: [List<Int>],
   direction: Direction,
   budget: Int,
   target: Int?,
-  score: fn([Int]) -> Int,
+  score: fn([Int]) -> Int fails E,
 ) -> Search {
   var asked = List<List<Int>>(), rng = random.new(@seed)
   outcome = match direction {
@@ -135,7 +135,11 @@ pub fn Problem.search_recorded(
   Search { outcome, asked }
 }
 
-fn logged(candidate: [Int], edit asked: List<List<Int>>, score: fn([Int]) -> Int) -> Int {
+fn logged<E>(
+  candidate: [Int],
+  edit asked: List<List<Int>>,
+  score: fn([Int]) -> Int fails E,
+) -> Int {
   asked.push(candidate)
   score(candidate)
 }
