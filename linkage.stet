@@ -82,13 +82,13 @@ pub fn maximize<Value: Owned + Equal + Copy, Score: Owned + Ordered + Copy, E>(
 ) -> Outcome<Value, Score> fails E | InvalidChoices | InvalidLimit | ScoreIsNan {
   claim terminates
   claim before evaluate<Value, Score>(candidate) {
-    may_score<Value, Score>(candidate, allowed, budget, target)
+    may_score<Value, Score>(candidate, allowed, budget, target, [])
   } except [score]
 
   claim fails
     == (not is_valid(allowed, budget, target) or has_scoring_failed<Value, Score>()) except [score]
-  claim if succeeds { is_true_to_calls(result, allowed) } except [score]
-  claim if succeeds { is_true_to_ending(result, allowed, budget) } except [score]
+  claim if succeeds { is_true_to_calls(result, allowed, []) } except [score]
+  claim if succeeds { is_true_to_ending(result, allowed, budget, []) } except [score]
   claim if succeeds {
     are_sound(result.tree, result.groups, result.confirmed_groups, allowed.size)
   }
@@ -122,13 +122,13 @@ pub fn minimize<Value: Owned + Equal + Copy, Score: Owned + Ordered + Copy, E>(
 ) -> Outcome<Value, Score> fails E | InvalidChoices | InvalidLimit | ScoreIsNan {
   claim terminates
   claim before evaluate<Value, Score>(candidate) {
-    may_score<Value, Score>(candidate, allowed, budget, target)
+    may_score<Value, Score>(candidate, allowed, budget, target, [])
   } except [score]
 
   claim fails
     == (not is_valid(allowed, budget, target) or has_scoring_failed<Value, Score>()) except [score]
-  claim if succeeds { is_true_to_calls(result, allowed) } except [score]
-  claim if succeeds { is_true_to_ending(result, allowed, budget) } except [score]
+  claim if succeeds { is_true_to_calls(result, allowed, []) } except [score]
+  claim if succeeds { is_true_to_ending(result, allowed, budget, []) } except [score]
   claim if succeeds {
     are_sound(result.tree, result.groups, result.confirmed_groups, allowed.size)
   }
@@ -166,6 +166,21 @@ pub fn maximize_from<Value: Owned + Equal + Copy, Score: Owned + Ordered + Copy,
   take earlier: List<Entry<Value, Score>> = [],
   starts: [List<Value>] = [],
 ) -> Outcome<Value, Score> fails E | InvalidChoices | InvalidLimit | InvalidEntry | ScoreIsNan {
+  claim terminates
+  claim before evaluate<Value, Score>(candidate) {
+    may_score<Value, Score>(candidate, allowed, budget, target, old earlier)
+      and is_short_of_target(:highest, allowed, target, old earlier)
+      and entries.are_valid(allowed, old earlier, starts)
+  } except [score]
+
+  claim fails
+    == (not is_valid(allowed, budget, target)
+      or not entries.are_valid(allowed, old earlier, starts)
+      or has_scoring_failed<Value, Score>()) except [score]
+  claim if succeeds {
+    is_true_outcome(result, :highest, allowed, budget, target, old earlier)
+  } except [score]
+
   entries.check(allowed, earlier, starts)
   var record = Record { entries: earlier }
   optimize(
@@ -191,6 +206,21 @@ pub fn minimize_from<Value: Owned + Equal + Copy, Score: Owned + Ordered + Copy,
   take earlier: List<Entry<Value, Score>> = [],
   starts: [List<Value>] = [],
 ) -> Outcome<Value, Score> fails E | InvalidChoices | InvalidLimit | InvalidEntry | ScoreIsNan {
+  claim terminates
+  claim before evaluate<Value, Score>(candidate) {
+    may_score<Value, Score>(candidate, allowed, budget, target, old earlier)
+      and is_short_of_target(:lowest, allowed, target, old earlier)
+      and entries.are_valid(allowed, old earlier, starts)
+  } except [score]
+
+  claim fails
+    == (not is_valid(allowed, budget, target)
+      or not entries.are_valid(allowed, old earlier, starts)
+      or has_scoring_failed<Value, Score>()) except [score]
+  claim if succeeds {
+    is_true_outcome(result, :lowest, allowed, budget, target, old earlier)
+  } except [score]
+
   entries.check(allowed, earlier, starts)
   var record = Record { entries: earlier }
   optimize(
@@ -219,6 +249,21 @@ pub fn maximize_recorded<Value: Owned + Equal + Copy, Score: Owned + Ordered + C
   target: Score? = none,
   starts: [List<Value>] = [],
 ) -> Outcome<Value, Score> fails E | InvalidChoices | InvalidLimit | InvalidEntry | ScoreIsNan {
+  claim terminates
+  claim before evaluate<Value, Score>(candidate) {
+    may_score<Value, Score>(candidate, allowed, budget, target, old record.entries)
+      and is_short_of_target(:highest, allowed, target, old record.entries)
+      and entries.are_valid(allowed, old record.entries, starts)
+  } except [score]
+
+  claim fails
+    == (not is_valid(allowed, budget, target)
+      or not entries.are_valid(allowed, old record.entries, starts)
+      or has_scoring_failed<Value, Score>()) except [score]
+  claim if succeeds {
+    is_true_outcome(result, :highest, allowed, budget, target, old record.entries)
+  } except [score]
+
   entries.check(allowed, record.entries, starts)
   optimize(
     :highest,
@@ -243,6 +288,21 @@ pub fn minimize_recorded<Value: Owned + Equal + Copy, Score: Owned + Ordered + C
   target: Score? = none,
   starts: [List<Value>] = [],
 ) -> Outcome<Value, Score> fails E | InvalidChoices | InvalidLimit | InvalidEntry | ScoreIsNan {
+  claim terminates
+  claim before evaluate<Value, Score>(candidate) {
+    may_score<Value, Score>(candidate, allowed, budget, target, old record.entries)
+      and is_short_of_target(:lowest, allowed, target, old record.entries)
+      and entries.are_valid(allowed, old record.entries, starts)
+  } except [score]
+
+  claim fails
+    == (not is_valid(allowed, budget, target)
+      or not entries.are_valid(allowed, old record.entries, starts)
+      or has_scoring_failed<Value, Score>()) except [score]
+  claim if succeeds {
+    is_true_outcome(result, :lowest, allowed, budget, target, old record.entries)
+  } except [score]
+
   entries.check(allowed, record.entries, starts)
   optimize(
     :lowest,
@@ -270,34 +330,18 @@ fn optimize<Value: Owned + Equal + Copy, Score: Owned + Ordered + Copy, E>(
   edit record: Record<Value, Score>,
   is_recording: Bool,
 ) -> Outcome<Value, Score> fails E | InvalidChoices | InvalidLimit | ScoreIsNan {
+  proved require entries.are_valid(allowed, record.entries, starts)
   claim terminates
   claim before evaluate<Value, Score>(candidate) {
-    may_score<Value, Score>(candidate, allowed, budget, target)
+    may_score<Value, Score>(candidate, allowed, budget, target, old record.entries)
+      and is_short_of_target(goal, allowed, target, old record.entries)
   } except [score]
 
   claim fails
     == (not is_valid(allowed, budget, target) or has_scoring_failed<Value, Score>()) except [score]
-  claim if succeeds { is_true_to_calls(result, allowed) } except [score]
-  claim if succeeds { is_true_to_ending(result, allowed, budget) } except [score]
   claim if succeeds {
-    are_sound(result.tree, result.groups, result.confirmed_groups, allowed.size)
-  }
-
-  claim if succeeds {
-    every evaluate<Value, Score>(_) returned found { not goal.prefers(found, result.score) }
+    is_true_outcome(result, goal, allowed, budget, target, old record.entries)
   } except [score]
-
-  // It stops at the first score that meets the target, and says so.
-  claim before evaluate<Value, Score>(_) {
-    if target is some(wanted) {
-      every evaluate<Value, Score>(_) returned found { goal.prefers(wanted, found) }
-    }
-  } except [score]
-
-  claim if succeeds {
-    (result.ending == :target_reached)
-      == (target is some(wanted) and not goal.prefers(wanted, result.score))
-  }
 
   if budget < 1 { fail InvalidLimit.budget_below_one }
   if target != target { fail InvalidLimit.target_is_nan }
@@ -323,14 +367,13 @@ fn optimize<Value: Owned + Equal + Copy, Score: Owned + Ordered + Copy, E>(
     space.a_row_has_one_candidate(ledger.space, other, candidate)
   }
 
-  // The best row came from a call, and so did each row of a ledger that has them all.
-  prove any evaluate<Value, Score>(asked) returned found {
-    asked == candidate and found == best.score
-  }
+  // The best row came from a call or an earlier result, and so did each row of a ledger that has
+  // them all.
+  prove is_genuine(candidate, best.score, allowed, old record.entries)
 
   prove every other: List<Value> {
     if ledger.has_scored_all() and space.allows(ledger.space.values, other) {
-      any evaluate<Value, Score>(asked) returned _ { asked == other }
+      has_score(other, old record.entries)
     }
   } by {
     a_full_ledger_has_each_candidate(ledger, other)
@@ -369,30 +412,100 @@ spec fn is_valid<Value: Owned + Equal + Copy, Score: Owned + Ordered>(
 }
 
 // Nothing has gone wrong, the budget has room for one more call, and the candidate is allowed and
-// hasn't been scored.
+// has no score yet.
 spec fn may_score<Value: Owned + Equal + Copy, Score: Owned + Ordered>(
   candidate: [Value],
   allowed: [List<Value>],
   budget: Int,
   target: Score?,
+  earlier: [Entry<Value, Score>],
 ) -> Bool {
   is_valid(allowed, budget, target)
     and not has_scoring_failed<Value, Score>()
     and evaluate.calls.size < budget
     and space.allows(allowed, candidate)
-    and every evaluate<Value, Score>(earlier) returned _ { earlier != candidate }
+    and not has_score(candidate, earlier)
+}
+
+spec fn has_score<Value: Owned + Equal + Copy, Score: Owned>(
+  candidate: [Value],
+  earlier: [Entry<Value, Score>],
+) -> Bool {
+  (any evaluate<Value, Score>(asked) returned _ { asked == candidate })
+    or any entry in earlier { entry.candidate == candidate }
+}
+
+// No call has met the target, and nor has an earlier result.
+spec fn is_short_of_target<Value: Owned + Equal + Copy, Score: Owned + Ordered + Copy>(
+  goal: Goal,
+  allowed: [List<Value>],
+  target: Score?,
+  earlier: [Entry<Value, Score>],
+) -> Bool {
+  if target is some(wanted) {
+    (every evaluate<Value, Score>(_) returned found { goal.prefers(wanted, found) })
+      and every index, entry in earlier {
+        if entries.counts(allowed, earlier, index) { goal.prefers(wanted, entry.score) }
+      }
+  }
+}
+
+// All that's claimed of an outcome.
+spec fn is_true_outcome<Value: Owned + Equal + Copy, Score: Owned + Ordered + Copy>(
+  outcome: Outcome<Value, Score>,
+  goal: Goal,
+  allowed: [List<Value>],
+  budget: Int,
+  target: Score?,
+  earlier: [Entry<Value, Score>],
+) -> Bool {
+  is_true_to_calls(outcome, allowed, earlier)
+    and is_true_to_ending(outcome, allowed, budget, earlier)
+    and are_sound(outcome.tree, outcome.groups, outcome.confirmed_groups, allowed.size)
+    and is_unbeaten(outcome.score, goal, allowed, earlier)
+    and (outcome.ending == :target_reached)
+      == (target is some(wanted) and not goal.prefers(wanted, outcome.score))
+}
+
+// No call did better, and nor did an earlier result.
+spec fn is_unbeaten<Value: Owned + Equal + Copy, Score: Owned + Ordered + Copy>(
+  score: Score,
+  goal: Goal,
+  allowed: [List<Value>],
+  earlier: [Entry<Value, Score>],
+) -> Bool {
+  (every evaluate<Value, Score>(_) returned found { not goal.prefers(found, score) })
+    and every index, entry in earlier {
+      if entries.counts(allowed, earlier, index) { not goal.prefers(entry.score, score) }
+    }
+}
+
+// The candidate is allowed, and was given this score by a call or an earlier result.
+spec fn is_genuine<Value: Owned + Equal + Copy, Score: Owned + Ordered + Copy>(
+  candidate: [Value],
+  score: Score,
+  allowed: [List<Value>],
+  earlier: [Entry<Value, Score>],
+) -> Bool {
+  space.allows(allowed, candidate)
+    and ((any evaluate<Value, Score>(asked) returned found {
+      asked == candidate and found == score
+    })
+      or any index, entry in earlier {
+        entries.counts(allowed, earlier, index)
+          and entry.candidate == candidate
+          and entry.score == score
+      })
 }
 
 // The outcome counts the calls, and has an allowed candidate with the score that it was given.
 spec fn is_true_to_calls<Value: Owned + Equal + Copy, Score: Owned + Ordered + Copy>(
   outcome: Outcome<Value, Score>,
   allowed: [List<Value>],
+  earlier: [Entry<Value, Score>],
 ) -> Bool {
   outcome.evaluations == evaluate.calls.size
-    and space.allows(allowed, outcome.best)
-    and any evaluate<Value, Score>(candidate) returned found {
-      candidate == outcome.best and found == outcome.score
-    }
+    and is_genuine(outcome.best, outcome.score, allowed, earlier)
 }
 
 // A search that hasn't met a target has spent its whole budget, or scored every allowed candidate.
@@ -400,13 +513,12 @@ spec fn is_true_to_ending<Value: Owned + Equal + Copy, Score: Owned + Ordered + 
   outcome: Outcome<Value, Score>,
   allowed: [List<Value>],
   budget: Int,
+  earlier: [Entry<Value, Score>],
 ) -> Bool {
   (if outcome.ending == :budget_spent { evaluate.calls.size == budget })
     and if outcome.ending == :all_scored {
       every candidate: List<Value> {
-        if space.allows(allowed, candidate) {
-          any evaluate<Value, Score>(asked) returned _ { asked == candidate }
-        }
+        if space.allows(allowed, candidate) { has_score(candidate, earlier) }
       }
     }
 }

@@ -32,9 +32,7 @@ pub fn check<Value: Owned + Equal + Copy, Score: Owned + Ordered + Copy>(
   earlier: [Entry<Value, Score>],
   starts: [List<Value>],
 ) fails InvalidEntry {
-  claim succeeds
-    == (are_well_formed(earlier, allowed.size)
-      and every start in starts { space.allows(allowed, start) })
+  claim succeeds == are_valid(allowed, earlier, starts)
 
   for index, entry in earlier {
     if entry.candidate.size != allowed.size { fail :earlier_has_wrong_length(index) }
@@ -71,4 +69,23 @@ pub spec fn are_well_formed<Value: Owned, Score: Owned + Ordered>(
   width: Int,
 ) -> Bool {
   every entry in earlier { entry.candidate.size == width and entry.score == entry.score }
+}
+
+pub spec fn are_valid<Value: Owned + Equal + Copy, Score: Owned + Ordered>(
+  allowed: [List<Value>],
+  earlier: [Entry<Value, Score>],
+  starts: [List<Value>],
+) -> Bool {
+  are_well_formed(earlier, allowed.size) and every start in starts { space.allows(allowed, start) }
+}
+
+// Whether an earlier result is allowed, and is the first for its candidate.
+pub spec fn counts<Value: Owned + Equal + Copy, Score: Owned>(
+  allowed: [List<Value>],
+  earlier: [Entry<Value, Score>],
+  index: Int,
+) -> Bool {
+  0 <= index < earlier.size
+    and space.allows(allowed, earlier[index].candidate)
+    and every before in 0..index { earlier[before].candidate != earlier[index].candidate }
 }

@@ -62,12 +62,29 @@ pub fn Ledger.new(
 // Takes in the first score of each earlier result that's still allowed.
 pub fn Ledger.inherit(edit self, earlier: [Entry<Value, Score>]) {
   proved require entries.are_well_formed(earlier, @space.values.size)
+  proved require @scores.size == 0
+  claim identical(self, Ledger { ..old self, best: @best, scores: @scores, unmet: @unmet })
+  claim @holds_just(earlier, earlier.size)
 
   // In a record, most candidates are much like the one before.
   var row = List.filled(@space.sizes.size, 0)
-  for entry in earlier {
+  for done, entry in earlier {
+    invariant identical(self, Ledger { ..old self, best: @best, scores: @scores, unmet: @unmet })
+    invariant rows.fits(row, @space.sizes) and @holds_just(earlier, done)
+
     row = @space.find_row(entry.candidate, row) else continue
     key = rows.pack(row, @space.sizes)
+    prove every other: List<Value> {
+      if space.allows(@space.values, other)
+          and rows.key_of(@space.row_of(other), @space.sizes) == key {
+        other == entry.candidate
+      }
+    } by {
+      rows.a_key_has_one_row(@space.row_of(other), row, @space.sizes)
+      space.a_row_has_one_candidate(@space, other, entry.candidate)
+    }
+
+    prove entries.counts(@space.values, earlier, done) == not @scores.has(key)
     if @scores.has(key) { continue }
     @unmet.add(key)
     @remember(key, row, entry.score)
@@ -109,6 +126,7 @@ pub fn Ledger.score_of<Value, Score, E>(
   claim before evaluate<Value, Score>(candidate) { (old self).may_ask(candidate) } except [score]
   claim if succeeds { @accounts_for_calls_since(old self) } except [score]
   claim if fails { has_scoring_failed<Value, Score>() } except [score]
+  claim @steps_left() <= (old self).steps_left()
   claim if succeeds { result == @recall(row) }
   claim if succeeds and not (old self).is_closed() { result is not none }
   claim if succeeds and not (old self).is_closed() and not (old self).is_met(row) {
@@ -180,6 +198,33 @@ pub spec fn Ledger.vouches_for(self, scored: Scored<Score>) -> Bool {
   rows.fits(scored.row, @space.sizes) and @recall(scored.row) == scored.score
 }
 
+// Whether self has the scores of those of the first few earlier results that count, and no others.
+pub spec fn Ledger.holds_just(self, earlier: [Entry<Value, Score>], few: Int) -> Bool {
+  0 <= few <= earlier.size
+    and (every index in 0..few {
+      entry = earlier[index]
+      (if space.allows(@space.values, entry.candidate) {
+        @recall(@space.row_of(entry.candidate)) is not none
+      })
+        and if entries.counts(@space.values, earlier, index) {
+          @recall(@space.row_of(entry.candidate)) == entry.score
+        }
+    })
+    and (every key, _ in @scores {
+      any index in 0..few {
+        space.allows(@space.values, earlier[index].candidate)
+          and rows.key_of(@space.row_of(earlier[index].candidate), @space.sizes) == key
+      }
+    })
+    and if @best is some(best) {
+      any index in 0..few {
+        entries.counts(@space.values, earlier, index)
+          and best.score == earlier[index].score
+          and best.row == @space.row_of(earlier[index].candidate)
+      }
+    }
+}
+
 // Whether the scoring function has failed or returned NaN.
 pub spec fn has_scoring_failed<Value: Owned, Score: Owned + Ordered>() -> Bool {
   evaluate failed or any evaluate<Value, Score>(_) returned found { found != found }
@@ -205,8 +250,11 @@ pub spec fn Ledger.accounts_for_calls_since(self, start: Ledger<Value, Score>) -
     and @budget == start.budget
     and identical(@target, start.target)
     and @spent == start.spent + evaluate.calls.size
-    and @unmet.size <= start.unmet.size
     and evaluate never failed
+    and (if @target is some(target) and not @has_reached_target() {
+      not start.has_reached_target()
+        and every evaluate<Value, Score>(_) returned found { @goal.prefers(target, found) }
+    })
     and (every key: List<Int> {
       if start.scores.has(key) { @scores.get(key) == start.scores.get(key) }
     })

@@ -16,6 +16,7 @@ pub fn climb<Value: Owned + Equal + Copy, Score: Owned + Ordered + Copy, E>(
   claim before evaluate<Value, Score>(candidate) { (old ledger).may_ask(candidate) } except [score]
   claim if succeeds { ledger.accounts_for_calls_since(old ledger) } except [score]
   claim if fails { has_scoring_failed<Value, Score>() } except [score]
+  claim ledger.steps_left() <= (old ledger).steps_left()
   claim if succeeds { ledger.vouches_for(current) }
   claim not ledger.goal.prefers(old current.score, current.score)
 
@@ -46,6 +47,7 @@ pub fn mix<Value: Owned + Equal + Copy, Score: Owned + Ordered + Copy, E>(
   claim before evaluate<Value, Score>(candidate) { (old ledger).may_ask(candidate) } except [score]
   claim if succeeds { ledger.accounts_for_calls_since(old ledger) } except [score]
   claim if fails { has_scoring_failed<Value, Score>() } except [score]
+  claim ledger.steps_left() <= (old ledger).steps_left()
   claim if succeeds { ledger.vouches_for(current) }
   claim not ledger.goal.prefers(old current.score, current.score)
   claim if succeeds {
@@ -76,6 +78,7 @@ pub fn mix<Value: Owned + Equal + Copy, Score: Owned + Ordered + Copy, E>(
   before = current.score
   for done, group in level.groups {
     invariant Level.donor.calls.size == done
+    invariant ledger.steps_left() <= (old ledger).steps_left()
     invariant ledger.accounts_for_calls_since(old ledger) and ledger.vouches_for(current)
 
     if ledger.is_closed() { break }
@@ -97,6 +100,7 @@ fn copy_group<Value: Owned + Equal + Copy, Score: Owned + Ordered + Copy, E>(
   claim before evaluate<Value, Score>(candidate) { (old ledger).may_ask(candidate) } except [score]
   claim if succeeds { ledger.accounts_for_calls_since(old ledger) } except [score]
   claim if fails { has_scoring_failed<Value, Score>() } except [score]
+  claim ledger.steps_left() <= (old ledger).steps_left()
   claim if succeeds { ledger.vouches_for(current) }
   claim not ledger.goal.prefers(old current.score, current.score)
 
@@ -130,6 +134,7 @@ fn keep_unless_worse<Value: Owned + Equal + Copy, Score: Owned + Ordered + Copy,
   claim before evaluate<Value, Score>(candidate) { (old ledger).may_ask(candidate) } except [score]
   claim if succeeds { ledger.accounts_for_calls_since(old ledger) } except [score]
   claim if fails { has_scoring_failed<Value, Score>() } except [score]
+  claim ledger.steps_left() <= (old ledger).steps_left()
   claim if succeeds { ledger.vouches_for(current) }
   claim not ledger.goal.prefers(old current.score, current.score)
   claim current.row == old current.row or current.row == old trial

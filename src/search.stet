@@ -36,7 +36,7 @@ pub fn run<Value: Owned + Equal + Copy, Score: Owned + Ordered + Copy, E>(
     // Every round spends some budget, or comes to an earlier result.
     decreases ledger.steps_left()
     invariant ledger.accounts_for_calls_since(old ledger)
-    invariant ledger.has_scored_first(rank)
+    invariant ledger.has_scored_first(rank) and pyramid.fits(ledger.space.sizes)
 
     spec steps_left = ledger.steps_left()
     row = rows.draw(ledger.space.sizes, edit rng)
@@ -56,12 +56,8 @@ pub fn run<Value: Owned + Equal + Copy, Score: Owned + Ordered + Copy, E>(
 
     // By now the round has met something new, and what follows can only add to that.
     prove ledger.steps_left() < steps_left
-    var current = Scored { row, score: found }
-    moves.climb(edit current, edit ledger, edit rng, score)
-    prove ledger.accounts_for_calls_since(old ledger)
-    if ledger.is_closed() { break }
-    peaks.push(current.row)
-    pyramid.ascend(current, edit ledger, edit rng, score)
+    peak = pyramid.improve(Scored { row, score: found }, edit ledger, edit rng, score) else break
+    peaks.push(peak)
 
     // The loop's measure has fallen.
     prove 0 <= ledger.steps_left() < steps_left
@@ -106,11 +102,35 @@ fn Pyramid.begin_with<Value: Owned + Equal + Copy, Score: Owned + Ordered + Copy
     invariant ledger.accounts_for_calls_since(old ledger) and @fits(ledger.space.sizes)
 
     found = ledger.score_of(row, score) else return
-    var current = Scored { row, score: found }
-    moves.climb(edit current, edit ledger, edit rng, score)
-    if ledger.is_closed() { return }
-    @ascend(current, edit ledger, edit rng, score)
+    prove ledger.accounts_for_calls_since(old ledger)
+    _ = @improve(Scored { row, score: found }, edit ledger, edit rng, score) else return
   }
+}
+
+// Climbs from a row, and mixes it with the pyramid. Returns the peak that the climb reached, or
+// none if the ledger has closed by then.
+fn Pyramid.improve<Value: Owned + Equal + Copy, Score: Owned + Ordered + Copy, E>(
+  edit self,
+  take start: Scored<Score>,
+  edit ledger: Ledger<Value, Score>,
+  edit rng: Rng,
+  score: fn([Value]) -> Score fails E,
+) -> Row? fails E | ScoreIsNan {
+  proved require ledger.vouches_for(start) and @fits(ledger.space.sizes)
+  claim terminates
+  claim before evaluate<Value, Score>(candidate) { (old ledger).may_ask(candidate) } except [score]
+  claim if succeeds { ledger.accounts_for_calls_since(old ledger) } except [score]
+  claim if fails { has_scoring_failed<Value, Score>() } except [score]
+  claim if succeeds { @fits(ledger.space.sizes) }
+  claim ledger.steps_left() <= (old ledger).steps_left()
+  claim if succeeds and result is none { ledger.is_closed() }
+
+  var current = start
+  moves.climb(edit current, edit ledger, edit rng, score)
+  prove ledger.accounts_for_calls_since(old ledger)
+  if ledger.is_closed() { return none }
+  @ascend(current, edit ledger, edit rng, score)
+  current.row
 }
 
 fn Pyramid.ascend<Value: Owned + Equal + Copy, Score: Owned + Ordered + Copy, E>(
@@ -126,6 +146,7 @@ fn Pyramid.ascend<Value: Owned + Equal + Copy, Score: Owned + Ordered + Copy, E>
   claim if succeeds { ledger.accounts_for_calls_since(old ledger) } except [score]
   claim if fails { has_scoring_failed<Value, Score>() } except [score]
   claim if succeeds { @fits(ledger.space.sizes) }
+  claim ledger.steps_left() <= (old ledger).steps_left()
 
   // A row is offered to a higher level when the one below has improved it, and at no other time.
   claim before Pyramid.admit(_, height, _, _, _) {
@@ -148,6 +169,7 @@ fn Pyramid.ascend<Value: Owned + Equal + Copy, Score: Owned + Ordered + Copy, E>
       or (height == top and @levels[top].members == [current.row])
     invariant ledger.accounts_for_calls_since(old ledger) and ledger.vouches_for(current)
     invariant @fits(ledger.space.sizes)
+    invariant ledger.steps_left() <= (old ledger).steps_left()
 
     has_improved = moves.mix(edit current, @levels[height], edit ledger, edit rng, score)
     height += 1
