@@ -264,6 +264,13 @@ pub fn maximize_recorded<Value: Owned + Equal + Copy, Score: Owned + Ordered + C
     is_true_outcome(result, :highest, allowed, budget, target, old record.entries)
   } except [score]
 
+  claim if is_valid(allowed, budget, target)
+      and entries.are_valid(allowed, old record.entries, starts) {
+    is_true_record(record, :highest, allowed, old record.entries)
+  } else {
+    identical(record, old record)
+  } except [score]
+
   entries.check(allowed, record.entries, starts)
   optimize(
     :highest,
@@ -301,6 +308,13 @@ pub fn minimize_recorded<Value: Owned + Equal + Copy, Score: Owned + Ordered + C
       or has_scoring_failed<Value, Score>()) except [score]
   claim if succeeds {
     is_true_outcome(result, :lowest, allowed, budget, target, old record.entries)
+  } except [score]
+
+  claim if is_valid(allowed, budget, target)
+      and entries.are_valid(allowed, old record.entries, starts) {
+    is_true_record(record, :lowest, allowed, old record.entries)
+  } else {
+    identical(record, old record)
   } except [score]
 
   entries.check(allowed, record.entries, starts)
@@ -343,6 +357,12 @@ fn optimize<Value: Owned + Equal + Copy, Score: Owned + Ordered + Copy, E>(
     is_true_outcome(result, goal, allowed, budget, target, old record.entries)
   } except [score]
 
+  claim if is_valid(allowed, budget, target) {
+    not is_recording or is_true_record(record, goal, allowed, old record.entries)
+  } else {
+    identical(record, old record)
+  } except [score]
+
   if budget < 1 { fail InvalidLimit.budget_below_one }
   if target != target { fail InvalidLimit.target_is_nan }
 
@@ -350,22 +370,25 @@ fn optimize<Value: Owned + Equal + Copy, Score: Owned + Ordered + Copy, E>(
   ledger.inherit(record.entries)
   start_rows = entries.rows_of(starts, ledger.space)
   findings = search.run(edit ledger, start_rows, edit rng, score) catch problem {
+    prove is_valid(allowed, budget, target)
+    prove if ledger.best is some(best) {
+      is_unbeaten(best.score, goal, allowed, old record.entries)
+    }
+
+    prove if ledger.best is none {
+      every entry in old record.entries { not space.allows(allowed, entry.candidate) }
+    }
+
     ledger.write_to(edit record)
+    prove if record.best is some(best) {
+      is_genuine(best.candidate, best.score, allowed, old record.entries)
+    }
+
     fail problem
   }
 
-  ledger.write_to(edit record)
   best = ledger.best else panic("a search scores at least one row")
   candidate = ledger.space.candidate(best.row)
-
-  // Only this candidate has the best row.
-  prove every other: List<Value> {
-    if space.allows(ledger.space.values, other) and ledger.space.row_of(other) == best.row {
-      other == candidate
-    }
-  } by {
-    space.a_row_has_one_candidate(ledger.space, other, candidate)
-  }
 
   // The best row came from a call or an earlier result, and so did each row of a ledger that has
   // them all.
@@ -379,7 +402,7 @@ fn optimize<Value: Owned + Equal + Copy, Score: Owned + Ordered + Copy, E>(
     a_full_ledger_has_each_candidate(ledger, other)
   }
 
-  Outcome {
+  outcome = Outcome {
     best: candidate,
     score: best.score,
     evaluations: ledger.evaluations(),
@@ -388,6 +411,9 @@ fn optimize<Value: Owned + Equal + Copy, Score: Owned + Ordered + Copy, E>(
     confirmed_groups: findings.confirmed,
     tree: findings.tree,
   }
+
+  ledger.write_to(edit record)
+  outcome
 }
 
 fn ending_of<Value: Owned + Equal + Copy, Score: Owned + Ordered + Copy>(
@@ -467,6 +493,31 @@ spec fn is_true_outcome<Value: Owned + Equal + Copy, Score: Owned + Ordered + Co
       == (target is some(wanted) and not goal.prefers(wanted, outcome.score))
 }
 
+// The record has the earlier results, and then an entry for each call that gave a score. It has the
+// best of those that count, if there are any.
+spec fn is_true_record<Value: Owned + Equal + Copy, Score: Owned + Ordered + Copy>(
+  record: Record<Value, Score>,
+  goal: Goal,
+  allowed: [List<Value>],
+  earlier: [Entry<Value, Score>],
+) -> Bool {
+  paid = evaluate.calls.size - Int(has_scoring_failed<Value, Score>())
+  record.entries.size == earlier.size + paid
+    and paid >= 0
+    and identical(record.entries[..earlier.size], earlier)
+    and (every evaluate<Value, Score>(candidate) returned found {
+      found != found or any entry in record.entries[earlier.size..] {
+        entry.candidate == candidate and entry.score == found
+      }
+    })
+    and if record.best is some(best) {
+      is_genuine(best.candidate, best.score, allowed, earlier)
+        and is_unbeaten(best.score, goal, allowed, earlier)
+    } else {
+      paid == 0 and every entry in earlier { not space.allows(allowed, entry.candidate) }
+    }
+}
+
 // No call did better, and nor did an earlier result.
 spec fn is_unbeaten<Value: Owned + Equal + Copy, Score: Owned + Ordered + Copy>(
   score: Score,
@@ -474,7 +525,9 @@ spec fn is_unbeaten<Value: Owned + Equal + Copy, Score: Owned + Ordered + Copy>(
   allowed: [List<Value>],
   earlier: [Entry<Value, Score>],
 ) -> Bool {
-  (every evaluate<Value, Score>(_) returned found { not goal.prefers(found, score) })
+  (every evaluate<Value, Score>(_) returned found {
+    found != found or not goal.prefers(found, score)
+  })
     and every index, entry in earlier {
       if entries.counts(allowed, earlier, index) { not goal.prefers(entry.score, score) }
     }

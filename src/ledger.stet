@@ -41,6 +41,7 @@ pub type Ledger<Value: Owned + Equal + Copy, Score: Owned + Ordered + Copy> {
   pub readonly recorded: List<Entry<Value, Score>> = [],
 }
   claim @spent <= @budget and @spent <= @scores.size
+  claim @recorded.size == if @is_recording { @spent } else { 0 }
   claim every _, known in @scores { known == known }  // None is NaN.
   claim every key, _ in @scores { rows.all_keys(@space.sizes).has(key) }
   claim (@best is none) == (@scores.size == 0)
@@ -125,7 +126,7 @@ pub fn Ledger.score_of<Value, Score, E>(
   proved require rows.fits(row, @space.sizes)
   claim before evaluate<Value, Score>(candidate) { (old self).may_ask(candidate) } except [score]
   claim if succeeds { @accounts_for_calls_since(old self) } except [score]
-  claim if fails { has_scoring_failed<Value, Score>() } except [score]
+  claim if fails { @accounts_for_failure_since(old self) } except [score]
   claim @steps_left() <= (old self).steps_left()
   claim if succeeds { result == @recall(row) }
   claim if succeeds and not (old self).is_closed() { result is not none }
@@ -161,10 +162,25 @@ fn Ledger.remember(edit self, take key: List<Int>, row: [Int], found: Score) {
 }
 
 // Moves the recorded calls to the end of a record, and gives it the best candidate so far.
-pub fn Ledger.write_to(edit self, edit record: Record<Value, Score>) {
-  record.entries.append(replace(edit @recorded, []))
+pub fn Ledger.write_to(take self, edit record: Record<Value, Score>) {
+  claim identical(record.entries, old record.entries + (old self).recorded)
+  claim (record.best is none) == ((old self).best is none)
+
+  // Only the candidate that's written has the best row.
+  claim if record.best is some(written) and (old self).best is some(best) {
+    identical(written.score, best.score)
+      and space.allows((old self).space.values, written.candidate)
+      and every other: List<Value> {
+        if space.allows((old self).space.values, other)
+            and (old self).space.row_of(other) == best.row {
+          other == written.candidate
+        }
+      }
+  }
+
   record.best =
     @best.map(best => Entry { candidate: @space.candidate(best.row), score: best.score })
+  record.entries.append(take @recorded)
 }
 
 // A claim can't name the calls of a function parameter, so it names this function's instead. Never
@@ -245,21 +261,42 @@ pub spec fn Ledger.may_ask(self, candidate: [Value]) -> Bool {
 
 // Whether self is what start became by recording the calls that have been made since.
 pub spec fn Ledger.accounts_for_calls_since(self, start: Ledger<Value, Score>) -> Bool {
+  @keeps_scores_since(start)
+    and @spent == start.spent + evaluate.calls.size
+    and evaluate never failed
+    and (every evaluate<Value, Score>(_) returned found { found == found })
+    and if @target is some(target) and not @has_reached_target() {
+      not start.has_reached_target()
+        and every evaluate<Value, Score>(_) returned found { @goal.prefers(target, found) }
+    }
+}
+
+// The same, but one of those calls went wrong, and that one is left out.
+pub spec fn Ledger.accounts_for_failure_since(self, start: Ledger<Value, Score>) -> Bool {
+  has_scoring_failed<Value, Score>()
+    and @keeps_scores_since(start)
+    and @spent == start.spent + evaluate.calls.size - 1
+}
+
+// Whether self has what start had, and each score that a call has given since, and no others.
+pub spec fn Ledger.keeps_scores_since(self, start: Ledger<Value, Score>) -> Bool {
   identical(@space, start.space)
     and @goal == start.goal
     and @budget == start.budget
     and identical(@target, start.target)
-    and @spent == start.spent + evaluate.calls.size
-    and evaluate never failed
-    and (if @target is some(target) and not @has_reached_target() {
-      not start.has_reached_target()
-        and every evaluate<Value, Score>(_) returned found { @goal.prefers(target, found) }
-    })
+    and @is_recording == start.is_recording
+    and start.recorded.size <= @recorded.size
+    and identical(@recorded[..start.recorded.size], start.recorded)
     and (every key: List<Int> {
       if start.scores.has(key) { @scores.get(key) == start.scores.get(key) }
     })
     and (every evaluate<Value, Score>(candidate) returned found {
-      @recall(@space.row_of(candidate)) == found
+      if found == found {
+        @recall(@space.row_of(candidate)) == found
+          and if @is_recording {
+            any entry in @recorded { entry.candidate == candidate and entry.score == found }
+          }
+      }
     })
     and (every key, _ in @scores {
       start.scores.has(key) or any evaluate<Value, Score>(candidate) returned _ {

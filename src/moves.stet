@@ -1,6 +1,6 @@
 // The ways in which a search changes a row. None of them leaves it with a worse score.
 import random { Rng }
-import ./ledger { Ledger, ScoreIsNan, Scored, evaluate, has_scoring_failed }
+import ./ledger { Ledger, ScoreIsNan, Scored, evaluate }
 import ./level { Level }
 import ./rows { Row }
 
@@ -15,7 +15,7 @@ pub fn climb<Value: Owned + Equal + Copy, Score: Owned + Ordered + Copy, E>(
   proved require ledger.vouches_for(current)
   claim before evaluate<Value, Score>(candidate) { (old ledger).may_ask(candidate) } except [score]
   claim if succeeds { ledger.accounts_for_calls_since(old ledger) } except [score]
-  claim if fails { has_scoring_failed<Value, Score>() } except [score]
+  claim if fails { ledger.accounts_for_failure_since(old ledger) } except [score]
   claim ledger.steps_left() <= (old ledger).steps_left()
   claim if succeeds { ledger.vouches_for(current) }
   claim not ledger.goal.prefers(old current.score, current.score)
@@ -46,7 +46,7 @@ pub fn mix<Value: Owned + Equal + Copy, Score: Owned + Ordered + Copy, E>(
   proved require level.fits(ledger.space.sizes)
   claim before evaluate<Value, Score>(candidate) { (old ledger).may_ask(candidate) } except [score]
   claim if succeeds { ledger.accounts_for_calls_since(old ledger) } except [score]
-  claim if fails { has_scoring_failed<Value, Score>() } except [score]
+  claim if fails { ledger.accounts_for_failure_since(old ledger) } except [score]
   claim ledger.steps_left() <= (old ledger).steps_left()
   claim if succeeds { ledger.vouches_for(current) }
   claim not ledger.goal.prefers(old current.score, current.score)
@@ -99,7 +99,7 @@ fn copy_group<Value: Owned + Equal + Copy, Score: Owned + Ordered + Copy, E>(
   proved require ledger.vouches_for(current) and rows.fits(donor, ledger.space.sizes)
   claim before evaluate<Value, Score>(candidate) { (old ledger).may_ask(candidate) } except [score]
   claim if succeeds { ledger.accounts_for_calls_since(old ledger) } except [score]
-  claim if fails { has_scoring_failed<Value, Score>() } except [score]
+  claim if fails { ledger.accounts_for_failure_since(old ledger) } except [score]
   claim ledger.steps_left() <= (old ledger).steps_left()
   claim if succeeds { ledger.vouches_for(current) }
   claim not ledger.goal.prefers(old current.score, current.score)
@@ -133,7 +133,7 @@ fn keep_unless_worse<Value: Owned + Equal + Copy, Score: Owned + Ordered + Copy,
   proved require ledger.vouches_for(current) and rows.fits(trial, ledger.space.sizes)
   claim before evaluate<Value, Score>(candidate) { (old ledger).may_ask(candidate) } except [score]
   claim if succeeds { ledger.accounts_for_calls_since(old ledger) } except [score]
-  claim if fails { has_scoring_failed<Value, Score>() } except [score]
+  claim if fails { ledger.accounts_for_failure_since(old ledger) } except [score]
   claim ledger.steps_left() <= (old ledger).steps_left()
   claim if succeeds { ledger.vouches_for(current) }
   claim not ledger.goal.prefers(old current.score, current.score)

@@ -5,7 +5,7 @@
 // The pyramid grows for as long as the search runs, so nobody has to choose a population's size.
 import random { Rng }
 import ./findings { Findings }
-import ./ledger { Ledger, ScoreIsNan, Scored, evaluate, has_scoring_failed, ranks_are_evaluations }
+import ./ledger { Ledger, ScoreIsNan, Scored, evaluate, ranks_are_evaluations }
 import ./level { Level }
 import ./moves
 import ./rows { Row }
@@ -25,7 +25,7 @@ pub fn run<Value: Owned + Equal + Copy, Score: Owned + Ordered + Copy, E>(
 
   claim before evaluate<Value, Score>(candidate) { (old ledger).may_ask(candidate) } except [score]
   claim if succeeds { ledger.accounts_for_calls_since(old ledger) } except [score]
-  claim if fails { has_scoring_failed<Value, Score>() } except [score]
+  claim if fails { ledger.accounts_for_failure_since(old ledger) } except [score]
   claim if succeeds {
     ledger.is_closed() or ledger.has_scored_first(rows.product_of(ledger.space.sizes))
   }
@@ -89,7 +89,7 @@ fn Pyramid.begin_with<Value: Owned + Equal + Copy, Score: Owned + Ordered + Copy
   claim terminates
   claim before evaluate<Value, Score>(candidate) { (old ledger).may_ask(candidate) } except [score]
   claim if succeeds { ledger.accounts_for_calls_since(old ledger) } except [score]
-  claim if fails { has_scoring_failed<Value, Score>() } except [score]
+  claim if fails { ledger.accounts_for_failure_since(old ledger) } except [score]
   claim if succeeds { @fits(ledger.space.sizes) }
 
   for row in starts {
@@ -120,7 +120,7 @@ fn Pyramid.improve<Value: Owned + Equal + Copy, Score: Owned + Ordered + Copy, E
   claim terminates
   claim before evaluate<Value, Score>(candidate) { (old ledger).may_ask(candidate) } except [score]
   claim if succeeds { ledger.accounts_for_calls_since(old ledger) } except [score]
-  claim if fails { has_scoring_failed<Value, Score>() } except [score]
+  claim if fails { ledger.accounts_for_failure_since(old ledger) } except [score]
   claim if succeeds { @fits(ledger.space.sizes) }
   claim ledger.steps_left() <= (old ledger).steps_left()
   claim if succeeds and result is none { ledger.is_closed() }
@@ -144,7 +144,7 @@ fn Pyramid.ascend<Value: Owned + Equal + Copy, Score: Owned + Ordered + Copy, E>
   claim terminates
   claim before evaluate<Value, Score>(candidate) { (old ledger).may_ask(candidate) } except [score]
   claim if succeeds { ledger.accounts_for_calls_since(old ledger) } except [score]
-  claim if fails { has_scoring_failed<Value, Score>() } except [score]
+  claim if fails { ledger.accounts_for_failure_since(old ledger) } except [score]
   claim if succeeds { @fits(ledger.space.sizes) }
   claim ledger.steps_left() <= (old ledger).steps_left()
 

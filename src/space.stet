@@ -73,6 +73,13 @@ pub fn Space.candidate(self, row: [Int]) -> List<Value> {
   proved require rows.fits(row, @sizes)
   claim allows(@values, result) and @row_of(result) == row
 
+  // No other candidate has this row.
+  claim every other: List<Value> {
+    if allows(@values, other) and @row_of(other) == row { other == result }
+  } by {
+    a_row_has_one_candidate(self, other, result)
+  }
+
   var candidate = @values.map(listed => listed[0])
   for at, position in @free { candidate[position] = @values[position][row[at]] }
   candidate
