@@ -55,13 +55,17 @@ pub fn rows_of<Value: Owned + Equal + Copy>(
   proved require every start in starts { space.allows(choices.values, start) }
   claim every row in result { rows.fits(row, choices.sizes) }
 
-  var distinct = Set<Row>(), row = List.filled(choices.sizes.size, 0)
+  var distinct = List<Row>(), seen = Set<Row>(), row = List.filled(choices.sizes.size, 0)
   for start in starts {
+    // An importer's proof may not find this for itself.
+    invariant rows.fits(row, choices.sizes)
+      and every kept in distinct { rows.fits(kept, choices.sizes) }
+
     row = choices.find_row(start, row) else panic("the starts have been checked")
-    distinct.add(row)
+    if seen.add(row) { distinct.push(row) }
   }
 
-  distinct.into_list()
+  distinct
 }
 
 pub spec fn are_well_formed<Value: Owned, Score: Owned + Ordered>(
