@@ -9,21 +9,21 @@ None.
 3. Every candidate that it's asked about, and the one that I get back, has one of my allowed values
    at each position.
 4. A group is copied whole, and the copy is kept only if the score doesn't get worse.
-5. The candidate that I get back is the best one that was scored or is an allowed earlier result, and
-   comes with its own score. So it's never worse than a start that was scored. If an earlier result
-   is listed twice, its first score stands.
+5. The candidate that I get back is the best one that was scored or is an allowed earlier result,
+   and comes with its own score. So it's never worse than a start that was scored. If an earlier
+   result is listed twice, its first score stands.
 6. The search always ends, and leaves budget unspent only if it has reached my target or every
    candidate has a score. Earlier results count for both.
 7. The search fails only if my arguments are bad, or my scoring function fails or gives NaN.
 8. Each group that I get back is a cluster of the tree, and no position is in two of them.
-9. If I ask for a record, it has my earlier results as I gave them, and then each new score in order.
-   No score that I've paid for is missing from it, even after a failure.
+9. If I ask for a record, it has my earlier results as I gave them, and then each new score in
+   order. No score that I've paid for is missing from it, even after a failure.
 10. A search done in parts, each with the same seed, choices, starts and target, and the previous
-    part's record, is the same as one search whose budget is the earlier parts' results plus the last
-    part's budget. It scores the same candidates in the same order, with the same best, and the same
-    groups and tree if the last part scores anything.
-11. My starts are scored first, in order, and each is climbed from and mixed before a random candidate
-    is drawn. Their climbs are never evidence for a confirmed group.
+    part's record, is the same as one search whose budget is the earlier parts' results plus the
+    last part's budget. It scores the same candidates in the same order, with the same best, and the
+    same groups and tree if the last part scores anything.
+11. My starts are scored first, in order, and each is climbed from and mixed before a random
+    candidate is drawn. Their climbs are never evidence for a confirmed group.
 
 ## Other rules that a user would notice
 - A value that's listed twice at a position counts once. So do 0.0 and -0.0, since they're equal.
@@ -32,11 +32,11 @@ None.
 - A change that leaves the score the same is kept, but of candidates that tie for best, the first
   one that was scored is returned.
 - A row with no positions has one candidate, the empty one, which is scored once.
-- Bad arguments are refused before anything is scored, and leave the record as it was. Of several bad
-  entries, the first is named, and earlier results come before starts. Entries are checked before the
-  budget, the target and the choices.
-- An earlier result with a NaN score is refused even if it's a repeat or is no longer allowed. NaN as
-  a value is never allowed, so such an earlier result is ignored, and such a start is refused.
+- Bad arguments are refused before anything is scored, and leave the record as it was. Of several
+  bad entries, the first is named, and earlier results come before starts. Entries are checked
+  before the budget, the target and the choices.
+- An earlier result with a NaN score is refused even if it's a repeat or is no longer allowed. NaN
+  as a value is never allowed, so such an earlier result is ignored, and such a start is refused.
 - A bad start is refused even if the budget or the target would have stopped the search before it.
 - `ScoreIsNan` numbers the evaluations of its own call, and leaves out earlier results.
 - A noisy score's first value stands, since a candidate is never scored twice.
