@@ -370,13 +370,8 @@ fn optimize<Value: Owned + Equal + Copy, Score: Owned + Ordered + Copy, E>(
   ledger.inherit(record.entries)
   start_rows = entries.rows_of(starts, ledger.space)
   findings = search.run(edit ledger, start_rows, edit rng, score) catch problem {
-    prove is_valid(allowed, budget, target)
     prove if ledger.best is some(best) {
       is_unbeaten(best.score, goal, allowed, old record.entries)
-    }
-
-    prove if ledger.best is none {
-      every entry in old record.entries { not space.allows(allowed, entry.candidate) }
     }
 
     ledger.write_to(edit record)

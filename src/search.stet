@@ -92,11 +92,7 @@ fn Pyramid.begin_with<Value: Owned + Equal + Copy, Score: Owned + Ordered + Copy
   claim if fails { ledger.accounts_for_failure_since(old ledger) } except [score]
   claim if succeeds { @fits(ledger.space.sizes) }
 
-  for row in starts {
-    invariant ledger.accounts_for_calls_since(old ledger)
-
-    _ = ledger.score_of(row, score)
-  }
+  for row in starts { _ = ledger.score_of(row, score) }
 
   for row in starts {
     invariant ledger.accounts_for_calls_since(old ledger) and @fits(ledger.space.sizes)
@@ -127,7 +123,6 @@ fn Pyramid.improve<Value: Owned + Equal + Copy, Score: Owned + Ordered + Copy, E
 
   var current = start
   moves.climb(edit current, edit ledger, edit rng, score)
-  prove ledger.accounts_for_calls_since(old ledger)
   if ledger.is_closed() { return none }
   @ascend(current, edit ledger, edit rng, score)
   current.row

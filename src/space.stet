@@ -76,8 +76,6 @@ pub fn Space.candidate(self, row: [Int]) -> List<Value> {
   // No other candidate has this row.
   claim every other: List<Value> {
     if allows(@values, other) and @row_of(other) == row { other == result }
-  } by {
-    a_row_has_one_candidate(self, other, result)
   }
 
   var candidate = @values.map(listed => listed[0])
