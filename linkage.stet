@@ -22,20 +22,22 @@ pub type ScoreIsNan = ledger.ScoreIsNan
 pub type InvalidEntry = entries.InvalidEntry
 
 // There's no best candidate until one has been scored, and no score compares with a target of NaN.
-pub type InvalidLimit = budget_below_one | target_is_nan
+// A patience below 1 would have run out before the search began.
+pub type InvalidLimit = budget_below_one | target_is_nan | patience_below_one
 
 InvalidLimit is Shown {
   fn text(self) -> Text {
     match self {
       :budget_below_one => "the budget has to allow at least one evaluation"
       :target_is_nan => "the target is NaN"
+      :patience_below_one => "the patience has to be at least 1"
     }
   }
 }
 
 // Why a search ended. If more than one applies, it's the first of them. After all_scored, no
-// candidate is better than the one that was returned.
-pub type Ending = target_reached | all_scored | budget_spent
+// candidate is better than the one that was returned. After stalled, the patience has run out.
+pub type Ending = target_reached | all_scored | stalled | budget_spent
 
 // One node of the tree. `positions` are in ascending order. `parts` has the places in the tree of
 // the two clusters that it joins, or none for a single position. `strength` says how closely those
@@ -71,22 +73,25 @@ pub data Outcome<Value: Owned, Score: Owned> {
 
 // Searches for the candidate with the highest score. A candidate has one of allowed[i] at each
 // position i. The search calls score at most budget times, and never twice with the same candidate.
-// If there's a target, it stops at the first score that's at least as good. If score fails, so does
-// the search.
+// If there's a target, it stops at the first score that's at least as good. If there's a patience,
+// it stops once that many scores in a row have been no better than the best before them. If score
+// fails, so does the search.
 pub fn maximize<Value: Owned + Equal + Copy, Score: Owned + Ordered + Copy, E>(
   allowed: [List<Value>],
   budget: Int,
   edit rng: Rng,
   score: fn([Value]) -> Score fails E,
   target: Score? = none,
+  patience: Int? = none,
 ) -> Outcome<Value, Score> fails E | InvalidChoices | InvalidLimit | ScoreIsNan {
   claim terminates
   claim before evaluate<Value, Score>(candidate) {
-    may_score<Value, Score>(candidate, allowed, budget, target, [])
+    may_score<Value, Score>(candidate, allowed, budget, target, patience, [])
   } except [score]
 
   claim fails
-    == (not is_valid(allowed, budget, target) or has_scoring_failed<Value, Score>()) except [score]
+    == (not is_valid(allowed, budget, target, patience)
+      or has_scoring_failed<Value, Score>()) except [score]
   claim if succeeds { is_true_to_calls(result, allowed, []) } except [score]
   claim if succeeds { is_true_to_ending(result, allowed, budget, []) } except [score]
   claim if succeeds {
@@ -109,7 +114,18 @@ pub fn maximize<Value: Owned + Equal + Copy, Score: Owned + Ordered + Copy, E>(
   }
 
   var record = Record<Value, Score> {}
-  optimize(:highest, allowed, budget, edit rng, score, target, [], edit record, is_recording: false)
+  optimize(
+    :highest,
+    allowed,
+    budget,
+    edit rng,
+    score,
+    target,
+    patience,
+    [],
+    edit record,
+    is_recording: false,
+  )
 }
 
 // The same as maximize, but for the lowest score.
@@ -119,14 +135,16 @@ pub fn minimize<Value: Owned + Equal + Copy, Score: Owned + Ordered + Copy, E>(
   edit rng: Rng,
   score: fn([Value]) -> Score fails E,
   target: Score? = none,
+  patience: Int? = none,
 ) -> Outcome<Value, Score> fails E | InvalidChoices | InvalidLimit | ScoreIsNan {
   claim terminates
   claim before evaluate<Value, Score>(candidate) {
-    may_score<Value, Score>(candidate, allowed, budget, target, [])
+    may_score<Value, Score>(candidate, allowed, budget, target, patience, [])
   } except [score]
 
   claim fails
-    == (not is_valid(allowed, budget, target) or has_scoring_failed<Value, Score>()) except [score]
+    == (not is_valid(allowed, budget, target, patience)
+      or has_scoring_failed<Value, Score>()) except [score]
   claim if succeeds { is_true_to_calls(result, allowed, []) } except [score]
   claim if succeeds { is_true_to_ending(result, allowed, budget, []) } except [score]
   claim if succeeds {
@@ -149,7 +167,18 @@ pub fn minimize<Value: Owned + Equal + Copy, Score: Owned + Ordered + Copy, E>(
   }
 
   var record = Record<Value, Score> {}
-  optimize(:lowest, allowed, budget, edit rng, score, target, [], edit record, is_recording: false)
+  optimize(
+    :lowest,
+    allowed,
+    budget,
+    edit rng,
+    score,
+    target,
+    patience,
+    [],
+    edit record,
+    is_recording: false,
+  )
 }
 
 // The same as maximize, but it trusts the earlier results, and never scores them again. They use no
@@ -165,16 +194,17 @@ pub fn maximize_from<Value: Owned + Equal + Copy, Score: Owned + Ordered + Copy,
   target: Score? = none,
   take earlier: List<Entry<Value, Score>> = [],
   starts: [List<Value>] = [],
+  patience: Int? = none,
 ) -> Outcome<Value, Score> fails E | InvalidChoices | InvalidLimit | InvalidEntry | ScoreIsNan {
   claim terminates
   claim before evaluate<Value, Score>(candidate) {
-    may_score<Value, Score>(candidate, allowed, budget, target, old earlier)
+    may_score<Value, Score>(candidate, allowed, budget, target, patience, old earlier)
       and is_short_of_target(:highest, allowed, target, old earlier)
       and entries.are_valid(allowed, old earlier, starts)
   } except [score]
 
   claim fails
-    == (not is_valid(allowed, budget, target)
+    == (not is_valid(allowed, budget, target, patience)
       or not entries.are_valid(allowed, old earlier, starts)
       or has_scoring_failed<Value, Score>()) except [score]
   claim if succeeds {
@@ -190,6 +220,7 @@ pub fn maximize_from<Value: Owned + Equal + Copy, Score: Owned + Ordered + Copy,
     edit rng,
     score,
     target,
+    patience,
     starts,
     edit record,
     is_recording: false,
@@ -205,16 +236,17 @@ pub fn minimize_from<Value: Owned + Equal + Copy, Score: Owned + Ordered + Copy,
   target: Score? = none,
   take earlier: List<Entry<Value, Score>> = [],
   starts: [List<Value>] = [],
+  patience: Int? = none,
 ) -> Outcome<Value, Score> fails E | InvalidChoices | InvalidLimit | InvalidEntry | ScoreIsNan {
   claim terminates
   claim before evaluate<Value, Score>(candidate) {
-    may_score<Value, Score>(candidate, allowed, budget, target, old earlier)
+    may_score<Value, Score>(candidate, allowed, budget, target, patience, old earlier)
       and is_short_of_target(:lowest, allowed, target, old earlier)
       and entries.are_valid(allowed, old earlier, starts)
   } except [score]
 
   claim fails
-    == (not is_valid(allowed, budget, target)
+    == (not is_valid(allowed, budget, target, patience)
       or not entries.are_valid(allowed, old earlier, starts)
       or has_scoring_failed<Value, Score>()) except [score]
   claim if succeeds {
@@ -230,6 +262,7 @@ pub fn minimize_from<Value: Owned + Equal + Copy, Score: Owned + Ordered + Copy,
     edit rng,
     score,
     target,
+    patience,
     starts,
     edit record,
     is_recording: false,
@@ -248,23 +281,24 @@ pub fn maximize_recorded<Value: Owned + Equal + Copy, Score: Owned + Ordered + C
   edit record: Record<Value, Score>,
   target: Score? = none,
   starts: [List<Value>] = [],
+  patience: Int? = none,
 ) -> Outcome<Value, Score> fails E | InvalidChoices | InvalidLimit | InvalidEntry | ScoreIsNan {
   claim terminates
   claim before evaluate<Value, Score>(candidate) {
-    may_score<Value, Score>(candidate, allowed, budget, target, old record.entries)
+    may_score<Value, Score>(candidate, allowed, budget, target, patience, old record.entries)
       and is_short_of_target(:highest, allowed, target, old record.entries)
       and entries.are_valid(allowed, old record.entries, starts)
   } except [score]
 
   claim fails
-    == (not is_valid(allowed, budget, target)
+    == (not is_valid(allowed, budget, target, patience)
       or not entries.are_valid(allowed, old record.entries, starts)
       or has_scoring_failed<Value, Score>()) except [score]
   claim if succeeds {
     is_true_outcome(result, :highest, allowed, budget, target, old record.entries)
   } except [score]
 
-  claim if is_valid(allowed, budget, target)
+  claim if is_valid(allowed, budget, target, patience)
       and entries.are_valid(allowed, old record.entries, starts) {
     is_true_record(record, :highest, allowed, old record.entries)
   } else {
@@ -279,6 +313,7 @@ pub fn maximize_recorded<Value: Owned + Equal + Copy, Score: Owned + Ordered + C
     edit rng,
     score,
     target,
+    patience,
     starts,
     edit record,
     is_recording: true,
@@ -294,23 +329,24 @@ pub fn minimize_recorded<Value: Owned + Equal + Copy, Score: Owned + Ordered + C
   edit record: Record<Value, Score>,
   target: Score? = none,
   starts: [List<Value>] = [],
+  patience: Int? = none,
 ) -> Outcome<Value, Score> fails E | InvalidChoices | InvalidLimit | InvalidEntry | ScoreIsNan {
   claim terminates
   claim before evaluate<Value, Score>(candidate) {
-    may_score<Value, Score>(candidate, allowed, budget, target, old record.entries)
+    may_score<Value, Score>(candidate, allowed, budget, target, patience, old record.entries)
       and is_short_of_target(:lowest, allowed, target, old record.entries)
       and entries.are_valid(allowed, old record.entries, starts)
   } except [score]
 
   claim fails
-    == (not is_valid(allowed, budget, target)
+    == (not is_valid(allowed, budget, target, patience)
       or not entries.are_valid(allowed, old record.entries, starts)
       or has_scoring_failed<Value, Score>()) except [score]
   claim if succeeds {
     is_true_outcome(result, :lowest, allowed, budget, target, old record.entries)
   } except [score]
 
-  claim if is_valid(allowed, budget, target)
+  claim if is_valid(allowed, budget, target, patience)
       and entries.are_valid(allowed, old record.entries, starts) {
     is_true_record(record, :lowest, allowed, old record.entries)
   } else {
@@ -325,6 +361,7 @@ pub fn minimize_recorded<Value: Owned + Equal + Copy, Score: Owned + Ordered + C
     edit rng,
     score,
     target,
+    patience,
     starts,
     edit record,
     is_recording: true,
@@ -340,6 +377,7 @@ fn optimize<Value: Owned + Equal + Copy, Score: Owned + Ordered + Copy, E>(
   edit rng: Rng,
   score: fn([Value]) -> Score fails E,
   target: Score?,
+  patience: Int?,
   starts: [List<Value>],
   edit record: Record<Value, Score>,
   is_recording: Bool,
@@ -347,17 +385,18 @@ fn optimize<Value: Owned + Equal + Copy, Score: Owned + Ordered + Copy, E>(
   proved require entries.are_valid(allowed, record.entries, starts)
   claim terminates
   claim before evaluate<Value, Score>(candidate) {
-    may_score<Value, Score>(candidate, allowed, budget, target, old record.entries)
+    may_score<Value, Score>(candidate, allowed, budget, target, patience, old record.entries)
       and is_short_of_target(goal, allowed, target, old record.entries)
   } except [score]
 
   claim fails
-    == (not is_valid(allowed, budget, target) or has_scoring_failed<Value, Score>()) except [score]
+    == (not is_valid(allowed, budget, target, patience)
+      or has_scoring_failed<Value, Score>()) except [score]
   claim if succeeds {
     is_true_outcome(result, goal, allowed, budget, target, old record.entries)
   } except [score]
 
-  claim if is_valid(allowed, budget, target) {
+  claim if is_valid(allowed, budget, target, patience) {
     not is_recording or is_true_record(record, goal, allowed, old record.entries)
   } else {
     identical(record, old record)
@@ -365,8 +404,9 @@ fn optimize<Value: Owned + Equal + Copy, Score: Owned + Ordered + Copy, E>(
 
   if budget < 1 { fail InvalidLimit.budget_below_one }
   if target != target { fail InvalidLimit.target_is_nan }
+  if patience is some(scores) and scores < 1 { fail InvalidLimit.patience_below_one }
 
-  var ledger = Ledger.new(Space.new(allowed), goal, budget, target, is_recording)
+  var ledger = Ledger.new(Space.new(allowed), goal, budget, target, patience, is_recording)
   ledger.inherit(record.entries)
   start_rows = entries.rows_of(starts, ledger.space)
   findings = search.run(edit ledger, start_rows, edit rng, score) catch problem {
@@ -415,7 +455,8 @@ fn ending_of<Value: Owned + Equal + Copy, Score: Owned + Ordered + Copy>(
   ledger: Ledger<Value, Score>,
 ) -> Ending {
   if ledger.has_reached_target() { return :target_reached }
-  if ledger.has_scored_all() { :all_scored } else { :budget_spent }
+  if ledger.has_scored_all() { return :all_scored }
+  if ledger.has_stalled() { :stalled } else { :budget_spent }
 }
 
 // The claims above use these. Each call of evaluate is one call of the scoring function. That
@@ -426,10 +467,14 @@ spec fn is_valid<Value: Owned + Equal + Copy, Score: Owned + Ordered>(
   allowed: [List<Value>],
   budget: Int,
   target: Score?,
+  patience: Int?,
 ) -> Bool {
-  budget >= 1 and target == target and every listed in allowed {
-    listed.size >= 1 and every value in listed { value == value }
-  }
+  budget >= 1
+    and target == target
+    and (if patience is some(scores) { scores >= 1 })
+    and every listed in allowed {
+      listed.size >= 1 and every value in listed { value == value }
+    }
 }
 
 // Nothing has gone wrong, the budget has room for one more call, and the candidate is allowed and
@@ -439,9 +484,10 @@ spec fn may_score<Value: Owned + Equal + Copy, Score: Owned + Ordered>(
   allowed: [List<Value>],
   budget: Int,
   target: Score?,
+  patience: Int?,
   earlier: [Entry<Value, Score>],
 ) -> Bool {
-  is_valid(allowed, budget, target)
+  is_valid(allowed, budget, target, patience)
     and not has_scoring_failed<Value, Score>()
     and evaluate.calls.size < budget
     and space.allows(allowed, candidate)

@@ -29,10 +29,13 @@ pub type Ledger<Value: Owned + Equal + Copy, Score: Owned + Ordered + Copy> {
   pub readonly goal: Goal,
   pub readonly budget: Budget,
   pub readonly target: Score?,
+  pub readonly patience: Int?,
   pub readonly best: Scored<Score>?,
   // The scores of the earlier results, and of the calls. spent counts just the calls.
   scores: Map<List<Int>, Score>,
   spent: Size = 0,
+  // How many scores in a row have been no better than the best before them.
+  waited: Size = 0,
   // The keys of the earlier results that the search hasn't come to yet.
   unmet: Set<List<Int>> = Set(),
   // Each call with its score, in order. Whole candidates take far more memory than keys, so this
@@ -55,9 +58,10 @@ pub fn Ledger.new(
   goal: Goal,
   budget: Budget,
   take target: Score?,
+  patience: Int? = none,
   is_recording: Bool = false,
 ) -> Ledger<Value, Score> {
-  Ledger { space, goal, budget, target, best: none, scores: Map(), is_recording }
+  Ledger { space, goal, budget, target, patience, best: none, scores: Map(), is_recording }
 }
 
 // Takes in the first score of each earlier result that's still allowed.
@@ -88,7 +92,7 @@ pub fn Ledger.inherit(edit self, earlier: [Entry<Value, Score>]) {
     prove entries.counts(@space.values, earlier, done) == not @scores.has(key)
     if @scores.has(key) { continue }
     @unmet.add(key)
-    @remember(key, row, entry.score)
+    _ = @remember(key, row, entry.score)
   }
 }
 
@@ -114,7 +118,11 @@ pub fn Ledger.has_reached_target(self) -> Bool {
   @target is some(target) and @best is some(best) and not @goal.prefers(target, best.score)
 }
 
-pub fn Ledger.is_closed(self) -> Bool { @evaluations() >= @budget or @has_reached_target() }
+pub fn Ledger.has_stalled(self) -> Bool { @patience is some(patience) and @waited >= patience }
+
+pub fn Ledger.is_closed(self) -> Bool {
+  @evaluations() >= @budget or @has_reached_target() or @has_stalled()
+}
 
 // Returns a row's score, from memory if it has been scored before. Returns none if it hasn't, and
 // the ledger is closed.
@@ -145,20 +153,23 @@ pub fn Ledger.score_of<Value, Score, E>(
   candidate = @space.candidate(row)
   found = evaluate(candidate, score)
   if found != found { fail ScoreIsNan { evaluation: @evaluations() + 1 } }
-  @remember(key, row, found)
+  is_better = @remember(key, row, found)
+  @waited = if is_better { 0 } else { @waited + 1 }
   @spent += 1
   if @is_recording { @recorded.push(Entry { candidate, score: found }) }
   found
 }
 
-fn Ledger.remember(edit self, take key: List<Int>, row: [Int], found: Score) {
+// Returns whether the score is the new best.
+fn Ledger.remember(edit self, take key: List<Int>, row: [Int], found: Score) -> Bool {
   proved require rows.fits(row, @space.sizes) and key == rows.key_of(row, @space.sizes)
   proved require not @scores.has(key) and found == found
 
   proof rows.all_keys_has_each_row(row, @space.sizes)
   @scores.put(key, found)
-  if @best is some(best) and not @goal.prefers(found, best.score) { return }
+  if @best is some(best) and not @goal.prefers(found, best.score) { return false }
   @best = Scored { row, score: found }
+  true
 }
 
 // Moves the recorded calls to the end of a record, and gives it the best candidate so far.

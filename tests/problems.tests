@@ -8,8 +8,10 @@ pub fn Direction.sign(self) -> Int {
   if self == :maximize { 1 } else { -1 }
 }
 
-// Allowed values are digits, from 0 to 3.
-pub data Problem { allowed: List<List<Int>>, seed: u32 }
+// Allowed values are digits, from 0 to 3. Each search of a problem has its seed and its patience.
+pub data Problem { allowed: List<List<Int>>, seed: u32, patience: Int? = none }
+
+pub fn Problem.with_patience(self, patience: Int?) -> Problem { Problem { ..self, patience } }
 
 // A rugged score with many ties, which is a sum over each pair of neighbors.
 pub fn Problem.score(self, candidate: [Int]) -> Int {
@@ -55,10 +57,22 @@ pub fn Problem.search(
 ) -> Search {
   var asked = List<List<Int>>(), rng = random.new(@seed)
   outcome = match direction {
-    :maximize =>
-      linkage.maximize(@allowed, budget, edit rng, c => logged(c, edit asked, score), target)
-    :minimize =>
-      linkage.minimize(@allowed, budget, edit rng, c => logged(c, edit asked, score), target)
+    :maximize => linkage.maximize(
+      @allowed,
+      budget,
+      edit rng,
+      c => logged(c, edit asked, score),
+      target,
+      @patience,
+    )
+    :minimize => linkage.minimize(
+      @allowed,
+      budget,
+      edit rng,
+      c => logged(c, edit asked, score),
+      target,
+      @patience,
+    )
   }
 
   Search { outcome, asked }
@@ -85,6 +99,7 @@ pub fn Problem.search_from(
       target,
       work.earlier,
       work.starts,
+      @patience,
     )
     :minimize => linkage.minimize_from(
       @allowed,
@@ -94,6 +109,7 @@ pub fn Problem.search_from(
       target,
       work.earlier,
       work.starts,
+      @patience,
     )
   }
 
@@ -120,6 +136,7 @@ pub fn Problem.search_recorded<E>(
       edit record,
       target,
       starts,
+      @patience,
     )
     :minimize => linkage.minimize_recorded(
       @allowed,
@@ -129,6 +146,7 @@ pub fn Problem.search_recorded<E>(
       edit record,
       target,
       starts,
+      @patience,
     )
   }
 

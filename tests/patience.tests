@@ -1,0 +1,130 @@
+// A search that stops when it has stopped improving.
+import linkage { Ending, InvalidLimit, Outcome, Record }
+import random
+import ./problems { Direction, Problem, Search, Work, switches, traps }
+
+type Way = plain | from | recorded
+
+// Searches with no earlier results or starts, so every way should give the same.
+fn Way.search(
+  self,
+  problem: Problem,
+  direction: Direction,
+  budget: Int,
+  target: Int?,
+  score: fn([Int]) -> Int,
+) -> Search {
+  var record = Record<Int, Int> {}
+  match self {
+    :plain => problem.search(direction, budget, target, score)
+    :from => problem.search_from(Work {}, direction, budget, target, score)
+    :recorded => problem.search_recorded(edit record, [], direction, budget, target, score)
+  }
+}
+
+test "a flat score stalls once the patience has run out, even on the last of the budget" (
+  seed: u32,
+) {
+  (way, direction) = (each(Way.all), each(Direction.all))
+  (budget, evaluations, ending) =
+    each((1_000, 11, Ending.stalled), (11, 11, Ending.stalled), (10, 10, Ending.budget_spent))
+  search = way.search(switches(40, seed).with_patience(10), direction, budget, none, _ => 0)
+  expect search.asked.size == evaluations and search.outcome.evaluations == evaluations
+  expect search.outcome.ending == ending and search.outcome.best == search.asked[0]
+}
+
+test "a better score sets the count back, and a tie doesn't" {
+  (way, direction) = (each(Way.all), each(Direction.all))
+  (patience, target, ending, evaluations, best, score) = each<(Int, Int?, Ending, Int, Int, Int)>(
+    (2, none, Ending.stalled, 5, 2, 2),
+    (3, none, Ending.stalled, 9, 5, 3),
+    (4, some(9), Ending.target_reached, 10, 9, 9),
+  )
+
+  (problem, sign) = (switches(40, 1).with_patience(patience), direction.sign())
+  var calls = 0
+  search = way.search(problem, direction, 100, target.map(wanted => sign * wanted), _ => {
+    calls += 1
+    sign * [1, 1, 2, 0, 2, 3, 3, 1, 3, 9][calls - 1]
+  })
+
+  expect search.outcome.ending == ending and search.outcome.evaluations == evaluations
+  expect search.outcome.best == search.asked[best] and search.outcome.score == sign * score
+}
+
+test "scoring every candidate comes before stalling" (seed: u32) {
+  (way, direction) = (each(Way.all), each(Direction.all))
+  (patience, evaluations, ending) = each((3, 4, Ending.all_scored), (2, 3, Ending.stalled))
+  problem = switches(2, seed).with_patience(patience)
+  outcome = way.search(problem, direction, 10, none, _ => 7 * direction.sign()).outcome
+  expect outcome.evaluations == evaluations and outcome.ending == ending
+}
+
+test "ten traps stall partway through the search that they'd have without a patience" {
+  direction = each(Direction.all)
+  (patience, evaluations, score) = each((2_000, 4_535, 50), (500, 1_138, 47))
+  (problem, sign) = (switches(50, 1), direction.sign())
+  whole = problem.search(direction, 20_000, none, c => sign * traps(c))
+  search = problem.with_patience(patience).search(direction, 20_000, none, c => sign * traps(c))
+  expect search.outcome.ending == :stalled and search.outcome.evaluations == evaluations
+  expect search.outcome.score == sign * score and search.asked == whole.asked[..evaluations]
+}
+
+test "a start counts like any other score, and a repeat of one doesn't" (seed: u32) {
+  direction = each(Direction.all)
+  (problem, sign) = (switches(3, seed).with_patience(2), direction.sign())
+  work = Work { starts: [[1, 1, 0], [0, 0, 0], [0, 0, 0], [1, 0, 0], [1, 1, 1]] }
+  search = problem.search_from(work, direction, 8, none, c => sign * c.sum())
+  expect search.asked == [[1, 1, 0], [0, 0, 0], [1, 0, 0]] and search.outcome.ending == :stalled
+  expect search.outcome.best == [1, 1, 0] and search.outcome.score == 2 * sign
+}
+
+test "a patience below 1 is refused before anything is scored" {
+  (way, direction) = (each(Way.all), each(Direction.all))
+  problem = switches(2, 1).with_patience(each(0, -1, Int.min_value()))
+  expect way.search(problem, direction, 10, none, unused) fails :patience_below_one
+  expect "{InvalidLimit.patience_below_one}" == "the patience has to be at least 1"
+}
+
+fn unused(_candidate: [Int]) -> Int { panic("nothing should be scored") }
+
+// How many of the scores it takes for the patience to run out, if it does.
+fn stalls_after(scores: [Int], patience: Int) -> Int? {
+  for first in 1..=scores.size - patience {
+    best = scores[..first].max() else panic("there's a first score")
+    if scores[first..first + patience].all(score => score <= best) { return first + patience }
+  }
+
+  none
+}
+
+// The narrow problems run out of candidates, and keep coming back to those that they've scored.
+type Width = Int where 0 <= it <= 24
+
+test "a patience only cuts a search short, just where it runs out" (
+  width: Width,
+  seed: u32,
+  direction: Direction,
+) {
+  var rng = random.stream(seed, 1)
+  problem = problems.scattered(width, width, seed)
+  starts = List.filled_by(rng.below(4), _ => problem.allowed.map(values => values[rng.below(2)]))
+  (budget, patience) = (1 + rng.below(800), 1 + rng.below(1 + rng.below(500)))
+  target = each(none, some(width + rng.below(width + 1)))
+  work = Work { starts }
+  whole = problem.search_from(work, direction, budget, target, c => problem.score(c))
+  search = problem.with_patience(patience)
+    .search_from(work, direction, budget, target, c => problem.score(c))
+
+  match stalls_after(whole.asked.map(c => direction.sign() * problem.score(c)), patience) {
+    none => expect search == whole
+    some(evaluations) => {
+      expect search.asked == whole.asked[..evaluations]
+
+      // Its best, groups and tree are what a budget that ran out there would give.
+      cut = problem.search_from(work, direction, evaluations, target, c => problem.score(c)).outcome
+      ending = if cut.ending == :budget_spent { Ending.stalled } else { cut.ending }
+      expect search.outcome == Outcome { ..cut, ending }
+    }
+  }
+}
