@@ -184,6 +184,8 @@ pub fn minimize<Value: Owned + Equal + Copy, Score: Owned + Ordered + Copy, E>(
 // The same as maximize, but it trusts the earlier results, and never scores them again. They use no
 // budget, and count for the best candidate, the target and the ending. One with a value that's no
 // longer allowed is ignored, and of a candidate that's listed twice, the first score stands.
+// The best of them is the score to beat, and those listed after it count against a patience when
+// the search comes to them.
 //
 // It scores the starts first, in order, and climbs from each before it draws a random candidate.
 pub fn maximize_from<Value: Owned + Equal + Copy, Score: Owned + Ordered + Copy, E>(
@@ -271,8 +273,8 @@ pub fn minimize_from<Value: Owned + Equal + Copy, Score: Owned + Ordered + Copy,
 
 // The same as maximize_from, with the record's entries as the earlier results. It adds each new
 // score to the record and sets its best, even if score then fails or gives NaN. To carry the search
-// on, call this again with that record, a new rng from the same seed, and the same choices, starts
-// and target.
+// on, call this again with that record, a new rng from the same seed, and the same choices, starts,
+// target and patience. To go on after it has stalled, give it more patience or none.
 pub fn maximize_recorded<Value: Owned + Equal + Copy, Score: Owned + Ordered + Copy, E>(
   allowed: [List<Value>],
   budget: Int,

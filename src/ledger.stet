@@ -38,6 +38,10 @@ pub type Ledger<Value: Owned + Equal + Copy, Score: Owned + Ordered + Copy> {
   waited: Size = 0,
   // The keys of the earlier results that the search hasn't come to yet.
   unmet: Set<List<Int>> = Set(),
+  // Those of them that are listed after the best, if there's a patience. Each adds to waited when
+  // the search comes to it. So a search that's carried on stalls where one search would, and
+  // results from elsewhere can't stall one before it has begun.
+  unmet_since_best: Set<List<Int>> = Set(),
   // Each call with its score, in order. Whole candidates take far more memory than keys, so this
   // stays empty unless the caller wants a record.
   pub readonly is_recording: Bool,
@@ -68,13 +72,27 @@ pub fn Ledger.new(
 pub fn Ledger.inherit(edit self, earlier: [Entry<Value, Score>]) {
   proved require entries.are_well_formed(earlier, @space.values.size)
   proved require @scores.size == 0
-  claim identical(self, Ledger { ..old self, best: @best, scores: @scores, unmet: @unmet })
+  claim identical(self, Ledger {
+    ..old self,
+    best: @best,
+    scores: @scores,
+    unmet: @unmet,
+    unmet_since_best: @unmet_since_best,
+  })
+
   claim @holds_just(earlier, earlier.size)
 
   // In a record, most candidates are much like the one before.
   var row = List.filled(@space.sizes.size, 0)
   for done, entry in earlier {
-    invariant identical(self, Ledger { ..old self, best: @best, scores: @scores, unmet: @unmet })
+    invariant identical(self, Ledger {
+      ..old self,
+      best: @best,
+      scores: @scores,
+      unmet: @unmet,
+      unmet_since_best: @unmet_since_best,
+    })
+
     invariant rows.fits(row, @space.sizes) and @holds_just(earlier, done)
 
     row = @space.find_row(entry.candidate, row) else continue
@@ -92,7 +110,8 @@ pub fn Ledger.inherit(edit self, earlier: [Entry<Value, Score>]) {
     prove entries.counts(@space.values, earlier, done) == not @scores.has(key)
     if @scores.has(key) { continue }
     @unmet.add(key)
-    _ = @remember(key, row, entry.score)
+    if @patience is not none and not @is_new_best(entry.score) { @unmet_since_best.add(key) }
+    @remember(key, row, entry.score)
   }
 }
 
@@ -145,6 +164,7 @@ pub fn Ledger.score_of<Value, Score, E>(
   key = rows.pack(row, @space.sizes)
   if @scores.get(key) is some(known) {
     @unmet.swap_remove(key)
+    if @unmet_since_best.swap_remove(key) { @waited += 1 }
     return known
   }
 
@@ -153,23 +173,27 @@ pub fn Ledger.score_of<Value, Score, E>(
   candidate = @space.candidate(row)
   found = evaluate(candidate, score)
   if found != found { fail ScoreIsNan { evaluation: @evaluations() + 1 } }
-  is_better = @remember(key, row, found)
-  @waited = if is_better { 0 } else { @waited + 1 }
+  if not @is_new_best(found) { @waited += 1 }
+  @remember(key, row, found)
   @spent += 1
   if @is_recording { @recorded.push(Entry { candidate, score: found }) }
   found
 }
 
-// Returns whether the score is the new best.
-fn Ledger.remember(edit self, take key: List<Int>, row: [Int], found: Score) -> Bool {
+fn Ledger.is_new_best(self, found: Score) -> Bool {
+  if @best is some(best) { @goal.prefers(found, best.score) } else { true }
+}
+
+fn Ledger.remember(edit self, take key: List<Int>, row: [Int], found: Score) {
   proved require rows.fits(row, @space.sizes) and key == rows.key_of(row, @space.sizes)
   proved require not @scores.has(key) and found == found
 
   proof rows.all_keys_has_each_row(row, @space.sizes)
   @scores.put(key, found)
-  if @best is some(best) and not @goal.prefers(found, best.score) { return false }
+  if not @is_new_best(found) { return }
   @best = Scored { row, score: found }
-  true
+  @waited = 0
+  @unmet_since_best = Set()
 }
 
 // Moves the recorded calls to the end of a record, and gives it the best candidate so far.

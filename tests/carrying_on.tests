@@ -93,7 +93,8 @@ test "a search in parts, some of which fail, is one search" (
   direction: Direction,
 ) {
   var rng = random.stream(seed, 1)
-  problem = problems.scattered(width, width, seed)
+  patience = each(none, some(1 + Int(seed) % 30), some(1 + Int(seed) % 400))
+  problem = problems.scattered(width, width, seed).with_patience(patience)
   work = drawn_work(problem, edit rng)
   target = drawn_target(width, edit rng)
   var record = Record { entries: work.earlier }, answered = List<List<Int>>()

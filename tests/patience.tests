@@ -1,5 +1,5 @@
 // A search that stops when it has stopped improving.
-import linkage { Ending, InvalidLimit, Outcome, Record }
+import linkage { Ending, Entry, InvalidLimit, Outcome, Record }
 import random
 import ./problems { Direction, Problem, Search, Work, switches, traps }
 
@@ -127,4 +127,79 @@ test "a patience only cuts a search short, just where it runs out" (
       expect search.outcome == Outcome { ..cut, ending }
     }
   }
+}
+
+test "parts that are each shorter than the patience stall where one search does" {
+  direction = each(Direction.all)
+  (problem, sign) = (switches(50, 1).with_patience(2_000), direction.sign())
+  whole = problem.search(direction, 20_000, none, c => sign * traps(c))
+  var record = Record<Int, Int> {}
+  parts = List.filled_by(6, _ => {
+    problem.search_recorded(edit record, [], direction, 1_000, none, c => sign * traps(c))
+  })
+
+  expect parts.flat_map(part => part.asked) == whole.asked
+  expect parts[4].outcome == Outcome { ..whole.outcome, evaluations: 535 }
+  expect parts[5].outcome == Outcome { ..whole.outcome, evaluations: 0 }
+}
+
+test "a stalled search carries on with more patience, or with none" {
+  (problem, patience) = (switches(50, 1), each(some(2_000), none))
+  whole = problem.with_patience(patience).search(:maximize, 6_000, none, traps)
+  var record = Record<Int, Int> {}
+  first = problem.with_patience(500).search_recorded(edit record, [], :maximize, 6_000, none, traps)
+  expect first.outcome.ending == :stalled and record.entries.size == 1_138
+  rest =
+    problem.with_patience(patience).search_recorded(edit record, [], :maximize, 4_862, none, traps)
+  expect first.asked + rest.asked == whole.asked
+  expect rest.outcome == Outcome { ..whole.outcome, evaluations: rest.asked.size }
+}
+
+// The best came at 2,535. One search with a patience of 500 would have stalled at 1,138.
+test "a smaller patience than before only counts the scores since the record's best" {
+  (patience, evaluations) = each((500, 35), (465, 0), (10, 0))
+  var record = Record<Int, Int> {}
+  _ = switches(50, 1).search_recorded(edit record, [], :maximize, 3_000, none, traps)
+  rest = switches(50, 1)
+    .with_patience(patience)
+    .search_recorded(edit record, [], :maximize, 3_000, none, traps)
+  expect rest.outcome.ending == :stalled and rest.outcome.evaluations == evaluations
+  expect rest.outcome.score == 50
+}
+
+test "results from elsewhere set the score to beat, and leave the whole patience" {
+  direction = each(Direction.all)
+  sign = direction.sign()
+  var record = Record<Int, Int> {}
+  _ = switches(50, 1).search_recorded(edit record, [], direction, 4_000, none, c => sign * traps(c))
+  problem = switches(50, 2).with_patience(100)
+  search = problem.search_recorded(edit record, [], direction, 4_000, none, c => sign * traps(c))
+  expect search.outcome.ending == :stalled and search.outcome.evaluations == 100
+  expect search.outcome.score == sign * 50
+}
+
+test "an earlier result counts once, when the search comes to it, if it's listed after the best" {
+  direction = each(Direction.all)
+  sign = direction.sign()
+  rows = List.filled_by(6, at => List.filled_by(40, position => Int(position == at)))
+  earlier = [(0, 1), (1, 5), (2, 5), (3, 0), (2, 9)].map(((at, score)) => Entry {
+    candidate: rows[at],
+    score: sign * score,
+  })
+
+  (starts, evaluations) =
+    each<(List<Int>, Int)>(([], 3), ([0, 1], 3), ([2], 2), ([2, 2, 3], 1), ([4, 2, 3, 5], 1))
+
+  work = Work { earlier, starts: starts.map(at => rows[at]) }
+  search = switches(40, 1).with_patience(3).search_from(work, direction, 100, none, _ => sign * 4)
+  expect search.outcome.ending == :stalled and search.outcome.evaluations == evaluations
+  expect search.outcome.best == rows[1]
+}
+
+test "once a new score is the best, no earlier result counts" {
+  rows = List.filled_by(4, at => List.filled_by(40, position => Int(position == at)))
+  work = Work { earlier: rows[1..].map(candidate => Entry { candidate, score: 0 }), starts: rows }
+
+  search = switches(40, 1).with_patience(2).search_from(work, :maximize, 100, none, _ => 1)
+  expect search.outcome.ending == :stalled and search.outcome.evaluations == 3
 }
