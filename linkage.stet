@@ -6,7 +6,10 @@ pub module
 import random { Rng }
 import ./src/entries
 import ./src/findings { are_sound }
-import ./src/ledger { Goal, Ledger, a_full_ledger_has_each_candidate, evaluate, has_scoring_failed }
+import ./src/ledger {
+  Goal, Ledger, a_full_ledger_has_each_candidate, evaluate, has_new_best_lately, has_scoring_failed,
+  new_scores, waiting_tells_if_it_has_improved_lately,
+}
 import ./src/search
 import ./src/space { Space }
 import ./src/tree
@@ -113,6 +116,13 @@ pub fn maximize<Value: Owned + Equal + Copy, Score: Owned + Ordered + Copy, E>(
     (result.ending == :target_reached) == (target is some(wanted) and result.score >= wanted)
   }
 
+  // It stops just when its patience has run out, and says so.
+  claim before evaluate<Value, Score>(_) {
+    has_patience_left<Value, Score>(:highest, allowed, patience, [])
+  } except [score]
+
+  claim if succeeds { is_true_to_patience(result, :highest, allowed, patience, []) } except [score]
+
   var record = Record<Value, Score> {}
   optimize(
     :highest,
@@ -166,6 +176,13 @@ pub fn minimize<Value: Owned + Equal + Copy, Score: Owned + Ordered + Copy, E>(
     (result.ending == :target_reached) == (target is some(wanted) and result.score <= wanted)
   }
 
+  // It stops just when its patience has run out, and says so.
+  claim before evaluate<Value, Score>(_) {
+    has_patience_left<Value, Score>(:lowest, allowed, patience, [])
+  } except [score]
+
+  claim if succeeds { is_true_to_patience(result, :lowest, allowed, patience, []) } except [score]
+
   var record = Record<Value, Score> {}
   optimize(
     :lowest,
@@ -202,6 +219,7 @@ pub fn maximize_from<Value: Owned + Equal + Copy, Score: Owned + Ordered + Copy,
   claim before evaluate<Value, Score>(candidate) {
     may_score<Value, Score>(candidate, allowed, budget, target, patience, old earlier)
       and is_short_of_target(:highest, allowed, target, old earlier)
+      and has_patience_left(:highest, allowed, patience, old earlier)
       and entries.are_valid(allowed, old earlier, starts)
   } except [score]
 
@@ -210,7 +228,7 @@ pub fn maximize_from<Value: Owned + Equal + Copy, Score: Owned + Ordered + Copy,
       or not entries.are_valid(allowed, old earlier, starts)
       or has_scoring_failed<Value, Score>()) except [score]
   claim if succeeds {
-    is_true_outcome(result, :highest, allowed, budget, target, old earlier)
+    is_true_outcome(result, :highest, allowed, budget, target, patience, old earlier)
   } except [score]
 
   entries.check(allowed, earlier, starts)
@@ -244,6 +262,7 @@ pub fn minimize_from<Value: Owned + Equal + Copy, Score: Owned + Ordered + Copy,
   claim before evaluate<Value, Score>(candidate) {
     may_score<Value, Score>(candidate, allowed, budget, target, patience, old earlier)
       and is_short_of_target(:lowest, allowed, target, old earlier)
+      and has_patience_left(:lowest, allowed, patience, old earlier)
       and entries.are_valid(allowed, old earlier, starts)
   } except [score]
 
@@ -252,7 +271,7 @@ pub fn minimize_from<Value: Owned + Equal + Copy, Score: Owned + Ordered + Copy,
       or not entries.are_valid(allowed, old earlier, starts)
       or has_scoring_failed<Value, Score>()) except [score]
   claim if succeeds {
-    is_true_outcome(result, :lowest, allowed, budget, target, old earlier)
+    is_true_outcome(result, :lowest, allowed, budget, target, patience, old earlier)
   } except [score]
 
   entries.check(allowed, earlier, starts)
@@ -289,6 +308,7 @@ pub fn maximize_recorded<Value: Owned + Equal + Copy, Score: Owned + Ordered + C
   claim before evaluate<Value, Score>(candidate) {
     may_score<Value, Score>(candidate, allowed, budget, target, patience, old record.entries)
       and is_short_of_target(:highest, allowed, target, old record.entries)
+      and has_patience_left(:highest, allowed, patience, old record.entries)
       and entries.are_valid(allowed, old record.entries, starts)
   } except [score]
 
@@ -297,7 +317,7 @@ pub fn maximize_recorded<Value: Owned + Equal + Copy, Score: Owned + Ordered + C
       or not entries.are_valid(allowed, old record.entries, starts)
       or has_scoring_failed<Value, Score>()) except [score]
   claim if succeeds {
-    is_true_outcome(result, :highest, allowed, budget, target, old record.entries)
+    is_true_outcome(result, :highest, allowed, budget, target, patience, old record.entries)
   } except [score]
 
   claim if is_valid(allowed, budget, target, patience)
@@ -337,6 +357,7 @@ pub fn minimize_recorded<Value: Owned + Equal + Copy, Score: Owned + Ordered + C
   claim before evaluate<Value, Score>(candidate) {
     may_score<Value, Score>(candidate, allowed, budget, target, patience, old record.entries)
       and is_short_of_target(:lowest, allowed, target, old record.entries)
+      and has_patience_left(:lowest, allowed, patience, old record.entries)
       and entries.are_valid(allowed, old record.entries, starts)
   } except [score]
 
@@ -345,7 +366,7 @@ pub fn minimize_recorded<Value: Owned + Equal + Copy, Score: Owned + Ordered + C
       or not entries.are_valid(allowed, old record.entries, starts)
       or has_scoring_failed<Value, Score>()) except [score]
   claim if succeeds {
-    is_true_outcome(result, :lowest, allowed, budget, target, old record.entries)
+    is_true_outcome(result, :lowest, allowed, budget, target, patience, old record.entries)
   } except [score]
 
   claim if is_valid(allowed, budget, target, patience)
@@ -391,11 +412,15 @@ fn optimize<Value: Owned + Equal + Copy, Score: Owned + Ordered + Copy, E>(
       and is_short_of_target(goal, allowed, target, old record.entries)
   } except [score]
 
+  claim before evaluate<Value, Score>(_) {
+    has_patience_left(goal, allowed, patience, old record.entries)
+  } except [score]
+
   claim fails
     == (not is_valid(allowed, budget, target, patience)
       or has_scoring_failed<Value, Score>()) except [score]
   claim if succeeds {
-    is_true_outcome(result, goal, allowed, budget, target, old record.entries)
+    is_true_outcome(result, goal, allowed, budget, target, patience, old record.entries)
   } except [score]
 
   claim if is_valid(allowed, budget, target, patience) {
@@ -410,6 +435,9 @@ fn optimize<Value: Owned + Equal + Copy, Score: Owned + Ordered + Copy, E>(
 
   var ledger = Ledger.new(Space.new(allowed), goal, budget, target, patience, is_recording)
   ledger.inherit(record.entries)
+
+  // This brings in history_stands_for_earlier_results, for the claims about the patience.
+  prove ledger.stands_for(allowed, record.entries)
   start_rows = entries.rows_of(starts, ledger.space)
   findings = search.run(edit ledger, start_rows, edit rng, score) catch problem {
     prove if ledger.best is some(best) {
@@ -439,6 +467,7 @@ fn optimize<Value: Owned + Equal + Copy, Score: Owned + Ordered + Copy, E>(
     a_full_ledger_has_each_candidate(ledger, other)
   }
 
+  proof waiting_tells_if_it_has_improved_lately(ledger)
   outcome = Outcome {
     best: candidate,
     score: best.score,
@@ -519,6 +548,38 @@ spec fn is_short_of_target<Value: Owned + Equal + Copy, Score: Owned + Ordered +
   }
 }
 
+// The patience is more than the calls so far, or one of that many latest calls gave a new best.
+spec fn has_patience_left<Value: Owned + Equal + Copy, Score: Owned + Ordered + Copy>(
+  goal: Goal,
+  allowed: [List<Value>],
+  patience: Int?,
+  earlier: [Entry<Value, Score>],
+) -> Bool {
+  scores = new_scores<Value, Score>()
+  if patience is some(few) {
+    scores.size < few or has_new_best_lately(goal, scores, few, allowed, earlier)
+  }
+}
+
+// A search only stalls if it has had more scores than its patience, and none of that many latest
+// calls gave a new best. If the calls have used up the patience, it doesn't blame the budget.
+spec fn is_true_to_patience<Value: Owned + Equal + Copy, Score: Owned + Ordered + Copy>(
+  outcome: Outcome<Value, Score>,
+  goal: Goal,
+  allowed: [List<Value>],
+  patience: Int?,
+  earlier: [Entry<Value, Score>],
+) -> Bool {
+  scores = new_scores<Value, Score>()
+  scores.size == outcome.evaluations
+    and (if outcome.ending == :budget_spent { has_patience_left(goal, allowed, patience, earlier) })
+    and if outcome.ending == :stalled {
+      patience is some(few)
+        and earlier.size + scores.size > few
+        and not has_new_best_lately(goal, scores, few, allowed, earlier)
+    }
+}
+
 // All that's claimed of an outcome.
 spec fn is_true_outcome<Value: Owned + Equal + Copy, Score: Owned + Ordered + Copy>(
   outcome: Outcome<Value, Score>,
@@ -526,10 +587,12 @@ spec fn is_true_outcome<Value: Owned + Equal + Copy, Score: Owned + Ordered + Co
   allowed: [List<Value>],
   budget: Int,
   target: Score?,
+  patience: Int?,
   earlier: [Entry<Value, Score>],
 ) -> Bool {
   is_true_to_calls(outcome, allowed, earlier)
     and is_true_to_ending(outcome, allowed, budget, earlier)
+    and is_true_to_patience(outcome, goal, allowed, patience, earlier)
     and are_sound(outcome.tree, outcome.groups, outcome.confirmed_groups, allowed.size)
     and is_unbeaten(outcome.score, goal, allowed, earlier)
     and (outcome.ending == :target_reached)

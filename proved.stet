@@ -14,8 +14,9 @@ pub fn with_floats(
   edit rng: Rng,
   score: fn([F64]) -> F64,
   target: F64?,
+  patience: Int?,
 ) -> Outcome<F64, F64> {
-  linkage.maximize(allowed, budget, edit rng, score, target)
+  linkage.maximize(allowed, budget, edit rng, score, target, patience)
 }
 
 pub fn with_variants_and_tuples(
@@ -43,8 +44,9 @@ pub fn with_a_record_of_floats(
   edit record: Record<F64, F64>,
   target: F64?,
   starts: [List<F64>],
+  patience: Int?,
 ) -> Outcome<F64, F64> {
-  linkage.maximize_recorded(allowed, budget, edit rng, score, edit record, target, starts)
+  linkage.maximize_recorded(allowed, budget, edit rng, score, edit record, target, starts, patience)
 }
 
 pub fn with_earlier_variants_and_tuples(
@@ -54,6 +56,7 @@ pub fn with_earlier_variants_and_tuples(
   score: fn([Setting]) -> (Int, F64) fails Crashed,
   earlier: [Entry<Setting, (Int, F64)>],
   starts: [List<Setting>],
+  patience: Int?,
 ) -> Outcome<Setting, (Int, F64)> {
-  linkage.minimize_from(allowed, budget, edit rng, score, none, earlier, starts)
+  linkage.minimize_from(allowed, budget, edit rng, score, none, earlier, starts, patience)
 }

@@ -56,6 +56,12 @@ pub type Ledger<Value: Owned + Equal + Copy, Score: Owned + Ordered + Copy> {
   claim if @best is some(best) {
     every _, known in @scores { not @goal.prefers(known, best.score) }
   }
+  claim if @patience is not none and @best is some(best) {
+    has_been_best_for(@goal, in_order(@scores), best.score, @waited + @unmet_since_best.size)
+  }
+  claim if @best is none { @waited == 0 and @unmet_since_best.size == 0 }
+  claim every key in @unmet_since_best { @scores.has(key) }
+  claim @unmet_since_best.size == 0 or @waited >= @spent
 
 pub fn Ledger.new(
   take space: Space<Value>,
@@ -80,7 +86,7 @@ pub fn Ledger.inherit(edit self, earlier: [Entry<Value, Score>]) {
     unmet_since_best: @unmet_since_best,
   })
 
-  claim @holds_just(earlier, earlier.size)
+  claim @holds_just(earlier, earlier.size) and @history().size <= earlier.size
 
   // In a record, most candidates are much like the one before.
   var row = List.filled(@space.sizes.size, 0)
@@ -94,6 +100,7 @@ pub fn Ledger.inherit(edit self, earlier: [Entry<Value, Score>]) {
     })
 
     invariant rows.fits(row, @space.sizes) and @holds_just(earlier, done)
+    invariant @scores.size <= done
 
     row = @space.find_row(entry.candidate, row) else continue
     key = rows.pack(row, @space.sizes)
@@ -110,8 +117,7 @@ pub fn Ledger.inherit(edit self, earlier: [Entry<Value, Score>]) {
     prove entries.counts(@space.values, earlier, done) == not @scores.has(key)
     if @scores.has(key) { continue }
     @unmet.add(key)
-    if @patience is not none and not @is_new_best(entry.score) { @unmet_since_best.add(key) }
-    @remember(key, row, entry.score)
+    @remember(key, row, entry.score, is_earlier: true)
   }
 }
 
@@ -152,6 +158,7 @@ pub fn Ledger.score_of<Value, Score, E>(
 ) -> Score? fails E | ScoreIsNan {
   proved require rows.fits(row, @space.sizes)
   claim before evaluate<Value, Score>(candidate) { (old self).may_ask(candidate) } except [score]
+  claim before evaluate<Value, Score>(_) { (old self).may_go_on() } except [score]
   claim if succeeds { @accounts_for_calls_since(old self) } except [score]
   claim if fails { @accounts_for_failure_since(old self) } except [score]
   claim @steps_left() <= (old self).steps_left()
@@ -170,30 +177,34 @@ pub fn Ledger.score_of<Value, Score, E>(
 
   if @is_closed() { return none }
 
+  proof waiting_tells_if_it_has_improved_lately(self)
   candidate = @space.candidate(row)
   found = evaluate(candidate, score)
   if found != found { fail ScoreIsNan { evaluation: @evaluations() + 1 } }
-  if not @is_new_best(found) { @waited += 1 }
-  @remember(key, row, found)
+  @remember(key, row, found, is_earlier: false)
   @spent += 1
   if @is_recording { @recorded.push(Entry { candidate, score: found }) }
   found
 }
 
-fn Ledger.is_new_best(self, found: Score) -> Bool {
-  if @best is some(best) { @goal.prefers(found, best.score) } else { true }
-}
-
-fn Ledger.remember(edit self, take key: List<Int>, row: [Int], found: Score) {
+// Keeps a new score, which either is the best or lengthens the wait for a better one.
+fn Ledger.remember(edit self, take key: List<Int>, row: [Int], found: Score, is_earlier: Bool) {
   proved require rows.fits(row, @space.sizes) and key == rows.key_of(row, @space.sizes)
   proved require not @scores.has(key) and found == found
+  proved require not is_earlier or @spent == 0
 
+  spec history = @history()
   proof rows.all_keys_has_each_row(row, @space.sizes)
+  if @best is some(best) and not @goal.prefers(found, best.score) {
+    if not is_earlier { @waited += 1 } else if @patience is not none { @unmet_since_best.add(key) }
+  } else {
+    @best = Scored { row, score: found }
+    @waited = 0
+    @unmet_since_best = Set()
+  }
+
   @scores.put(key, found)
-  if not @is_new_best(found) { return }
-  @best = Scored { row, score: found }
-  @waited = 0
-  @unmet_since_best = Set()
+  prove identical(@history(), history + [found])
 }
 
 // Moves the recorded calls to the end of a record, and gives it the best candidate so far.
@@ -233,6 +244,18 @@ pub spec fn Ledger.recall(self, row: [Int]) -> Score? {
 
 pub spec fn Ledger.is_met(self, row: [Int]) -> Bool {
   @recall(row) is not none and not @unmet.has(rows.key_of(row, @space.sizes))
+}
+
+// The scores of the earlier results that count, and then those of the calls, in order.
+pub spec fn Ledger.history(self) -> [Score] { in_order(@scores) }
+
+// Few proofs need a Map's order, and it slows the rest down.
+spec fn in_order<Score: Owned + Copy>(scores: Map<List<Int>, Score>) -> [Score] {
+  opaque
+
+  claim result.size == scores.size
+
+  scores.values()
 }
 
 // The most rows that the search can still meet for the first time.
@@ -276,9 +299,69 @@ pub spec fn Ledger.holds_just(self, earlier: [Entry<Value, Score>], few: Int) ->
     }
 }
 
+// Whether self has the scores of just those earlier results that count among the caller's choices.
+pub spec fn Ledger.stands_for(
+  self,
+  allowed: [List<Value>],
+  earlier: [Entry<Value, Score>],
+) -> Bool {
+  opaque
+
+  @holds_just(earlier, earlier.size) and every index in 0..earlier.size {
+    entries.counts(allowed, earlier, index) == entries.counts(@space.values, earlier, index)
+  }
+}
+
 // Whether the scoring function has failed or returned NaN.
 pub spec fn has_scoring_failed<Value: Owned, Score: Owned + Ordered>() -> Bool {
   evaluate failed or any evaluate<Value, Score>(_) returned found { found != found }
+}
+
+// The scores that the calls have given, in order.
+pub spec fn new_scores<Value: Owned, Score: Owned + Copy>() -> [Score] {
+  evaluate<Value, Score>.calls.filter_map(call => call.result)
+}
+
+// Whether there's a score at this index, and it's better than all those before it.
+pub spec fn is_improvement<Score: Ordered>(goal: Goal, scores: [Score], at: Int) -> Bool {
+  0 <= at < scores.size and every before in 0..at { goal.prefers(scores[at], scores[before]) }
+}
+
+// Whether best came as an improvement, with just this many scores after it.
+spec fn has_been_best_for<Score: Ordered>(
+  goal: Goal,
+  scores: [Score],
+  best: Score,
+  later: Int,
+) -> Bool {
+  opaque
+
+  at = scores.size - 1 - later
+  is_improvement(goal, scores, at) and scores[at] == best
+}
+
+// Whether one of the last few scores is an improvement.
+pub spec fn has_improved_lately<Score: Ordered>(goal: Goal, scores: [Score], few: Int) -> Bool {
+  opaque
+
+  any at in scores.size - few..scores.size { is_improvement(goal, scores, at) }
+}
+
+// The same, where an improvement also has to beat each earlier result that counts.
+pub spec fn has_new_best_lately<Value: Owned + Equal + Copy, Score: Owned + Ordered>(
+  goal: Goal,
+  scores: [Score],
+  few: Int,
+  allowed: [List<Value>],
+  earlier: [Entry<Value, Score>],
+) -> Bool {
+  opaque
+
+  any at in scores.size - few..scores.size {
+    is_improvement(goal, scores, at) and every index, entry in earlier {
+      if entries.counts(allowed, earlier, index) { goal.prefers(scores[at], entry.score) }
+    }
+  }
 }
 
 // Whether the scoring function may be given this candidate next, in a step that began with self.
@@ -294,10 +377,20 @@ pub spec fn Ledger.may_ask(self, candidate: [Value]) -> Bool {
     }
 }
 
+// Whether the calls of a step that began with self have left some patience.
+pub spec fn Ledger.may_go_on(self) -> Bool {
+  scores = new_scores<Value, Score>()
+  if @patience is some(patience) {
+    @spent + scores.size < patience or has_improved_lately(@goal, @history() + scores, patience)
+  }
+}
+
 // Whether self is what start became by recording the calls that have been made since.
 pub spec fn Ledger.accounts_for_calls_since(self, start: Ledger<Value, Score>) -> Bool {
   @keeps_scores_since(start)
     and @spent == start.spent + evaluate.calls.size
+    and @spent == start.spent + new_scores<Value, Score>().size
+    and identical(@history(), start.history() + new_scores<Value, Score>())
     and evaluate never failed
     and (every evaluate<Value, Score>(_) returned found { found == found })
     and if @target is some(target) and not @has_reached_target() {
@@ -319,11 +412,12 @@ pub spec fn Ledger.keeps_scores_since(self, start: Ledger<Value, Score>) -> Bool
     and @goal == start.goal
     and @budget == start.budget
     and identical(@target, start.target)
+    and @patience == start.patience
     and @is_recording == start.is_recording
     and start.recorded.size <= @recorded.size
     and identical(@recorded[..start.recorded.size], start.recorded)
     and (every key: List<Int> {
-      if start.scores.has(key) { @scores.get(key) == start.scores.get(key) }
+      if start.scores.has(key) { identical(@scores.get(key), start.scores.get(key)) }
     })
     and (every evaluate<Value, Score>(candidate) returned found {
       if found == found {
@@ -345,6 +439,47 @@ pub spec fn Ledger.keeps_scores_since(self, start: Ledger<Value, Score>) -> Bool
         and space.allows(@space.values, candidate)
         and best.row == @space.row_of(candidate)
     })
+}
+
+pub proof fn waiting_tells_if_it_has_improved_lately<Value: Owned + Equal + Copy, Score: Owned + Ordered + Copy>(
+  ledger: Ledger<Value, Score>,
+) {
+  claim if ledger.patience is some(patience) and not ledger.has_stalled() {
+    ledger.spent < patience or has_improved_lately(ledger.goal, ledger.history(), patience)
+  }
+
+  claim if ledger.patience is some(patience) and patience >= 1 and ledger.has_stalled() {
+    ledger.history().size > patience
+      and not has_improved_lately(ledger.goal, ledger.history(), patience)
+  }
+}
+
+pub proof fn history_stands_for_earlier_results<Value: Owned + Equal + Copy, Score: Owned + Ordered + Copy>(
+  ledger: Ledger<Value, Score>,
+  goal: Goal,
+  scores: [Score],
+  few: Int,
+  allowed: [List<Value>],
+  earlier: [Entry<Value, Score>],
+) {
+  about ledger.stands_for(allowed, earlier),
+    has_new_best_lately(goal, scores, few, allowed, earlier)
+  spec history = ledger.history() + scores
+
+  require ledger.stands_for(allowed, earlier), goal == ledger.goal
+
+  claim if has_new_best_lately(goal, scores, few, allowed, earlier) {
+    has_improved_lately(goal, history, few)
+  } else {
+    scores.size < few or not has_improved_lately(goal, history, few)
+  }
+
+  prove every at in 0..scores.size {
+    is_improvement(goal, history, ledger.history().size + at)
+      == (is_improvement(goal, scores, at) and every index, entry in earlier {
+        if entries.counts(allowed, earlier, index) { goal.prefers(scores[at], entry.score) }
+      })
+  }
 }
 
 pub proof fn ranks_are_evaluations<Value: Owned + Equal + Copy, Score: Owned + Ordered + Copy>(

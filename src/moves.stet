@@ -14,6 +14,7 @@ pub fn climb<Value: Owned + Equal + Copy, Score: Owned + Ordered + Copy, E>(
 ) fails E | ScoreIsNan {
   proved require ledger.vouches_for(current)
   claim before evaluate<Value, Score>(candidate) { (old ledger).may_ask(candidate) } except [score]
+  claim before evaluate<Value, Score>(_) { (old ledger).may_go_on() } except [score]
   claim if succeeds { ledger.accounts_for_calls_since(old ledger) } except [score]
   claim if fails { ledger.accounts_for_failure_since(old ledger) } except [score]
   claim ledger.steps_left() <= (old ledger).steps_left()
@@ -45,6 +46,7 @@ pub fn mix<Value: Owned + Equal + Copy, Score: Owned + Ordered + Copy, E>(
   proved require ledger.vouches_for(current)
   proved require level.fits(ledger.space.sizes)
   claim before evaluate<Value, Score>(candidate) { (old ledger).may_ask(candidate) } except [score]
+  claim before evaluate<Value, Score>(_) { (old ledger).may_go_on() } except [score]
   claim if succeeds { ledger.accounts_for_calls_since(old ledger) } except [score]
   claim if fails { ledger.accounts_for_failure_since(old ledger) } except [score]
   claim ledger.steps_left() <= (old ledger).steps_left()
@@ -78,6 +80,7 @@ pub fn mix<Value: Owned + Equal + Copy, Score: Owned + Ordered + Copy, E>(
   before = current.score
   for done, group in level.groups {
     invariant Level.donor.calls.size == done
+    invariant not ledger.goal.prefers(before, current.score)
     invariant ledger.steps_left() <= (old ledger).steps_left()
     invariant ledger.accounts_for_calls_since(old ledger) and ledger.vouches_for(current)
 
@@ -98,6 +101,7 @@ fn copy_group<Value: Owned + Equal + Copy, Score: Owned + Ordered + Copy, E>(
 ) fails E | ScoreIsNan {
   proved require ledger.vouches_for(current) and rows.fits(donor, ledger.space.sizes)
   claim before evaluate<Value, Score>(candidate) { (old ledger).may_ask(candidate) } except [score]
+  claim before evaluate<Value, Score>(_) { (old ledger).may_go_on() } except [score]
   claim if succeeds { ledger.accounts_for_calls_since(old ledger) } except [score]
   claim if fails { ledger.accounts_for_failure_since(old ledger) } except [score]
   claim ledger.steps_left() <= (old ledger).steps_left()
@@ -132,6 +136,7 @@ fn keep_unless_worse<Value: Owned + Equal + Copy, Score: Owned + Ordered + Copy,
 ) fails E | ScoreIsNan {
   proved require ledger.vouches_for(current) and rows.fits(trial, ledger.space.sizes)
   claim before evaluate<Value, Score>(candidate) { (old ledger).may_ask(candidate) } except [score]
+  claim before evaluate<Value, Score>(_) { (old ledger).may_go_on() } except [score]
   claim if succeeds { ledger.accounts_for_calls_since(old ledger) } except [score]
   claim if fails { ledger.accounts_for_failure_since(old ledger) } except [score]
   claim ledger.steps_left() <= (old ledger).steps_left()

@@ -24,6 +24,7 @@ pub fn run<Value: Owned + Equal + Copy, Score: Owned + Ordered + Copy, E>(
   }
 
   claim before evaluate<Value, Score>(candidate) { (old ledger).may_ask(candidate) } except [score]
+  claim before evaluate<Value, Score>(_) { (old ledger).may_go_on() } except [score]
   claim if succeeds { ledger.accounts_for_calls_since(old ledger) } except [score]
   claim if fails { ledger.accounts_for_failure_since(old ledger) } except [score]
   claim if succeeds {
@@ -39,24 +40,12 @@ pub fn run<Value: Owned + Equal + Copy, Score: Owned + Ordered + Copy, E>(
     invariant ledger.has_scored_first(rank) and pyramid.fits(ledger.space.sizes)
 
     spec steps_left = ledger.steps_left()
-    row = rows.draw(ledger.space.sizes, edit rng)
-
-    // If earlier results cover the rest, there's no need to come to each of them.
-    if ledger.has_scored_all() { break }
-
-    // A remembered score costs no budget, so the search would never end if it kept meeting those.
-    // This makes every round meet something new.
-    if ledger.has_met(row) {
-      unmet = next_unmet(ledger, edit rank) else break
-      _ = ledger.score_of(unmet, score)
-    }
-
-    found = ledger.score_of(row, score) else break
+    start = begin_round(edit ledger, edit rank, edit rng, score) else break
     prove ledger.accounts_for_calls_since(old ledger)
 
     // By now the round has met something new, and what follows can only add to that.
     prove ledger.steps_left() < steps_left
-    peak = pyramid.improve(Scored { row, score: found }, edit ledger, edit rng, score) else break
+    peak = pyramid.improve(start, edit ledger, edit rng, score) else break
     peaks.push(peak)
 
     // The loop's measure has fallen.
@@ -64,6 +53,46 @@ pub fn run<Value: Owned + Equal + Copy, Score: Owned + Ordered + Copy, E>(
   }
 
   Findings.new(pyramid.members(), peaks, ledger.space.free, ledger.space.values.size)
+}
+
+// Draws the row that a round climbs from, and scores it. Returns none if the search is over.
+fn begin_round<Value: Owned + Equal + Copy, Score: Owned + Ordered + Copy, E>(
+  edit ledger: Ledger<Value, Score>,
+  edit rank: Int,
+  edit rng: Rng,
+  score: fn([Value]) -> Score fails E,
+) -> Scored<Score>? fails E | ScoreIsNan {
+  proved require not ledger.is_closed() and ledger.has_scored_first(rank)
+  claim terminates
+  claim before evaluate<Value, Score>(candidate) { (old ledger).may_ask(candidate) } except [score]
+  claim before evaluate<Value, Score>(_) { (old ledger).may_go_on() } except [score]
+  claim if succeeds { ledger.accounts_for_calls_since(old ledger) } except [score]
+  claim if fails { ledger.accounts_for_failure_since(old ledger) } except [score]
+  claim if succeeds and result is some(start) {
+    ledger.vouches_for(start)
+      and ledger.has_scored_first(rank)
+      and ledger.steps_left() < (old ledger).steps_left()
+  }
+
+  claim if succeeds and result is none {
+    ledger.is_closed() or ledger.has_scored_first(rows.product_of(ledger.space.sizes))
+  }
+
+  row = rows.draw(ledger.space.sizes, edit rng)
+
+  // If earlier results cover the rest, there's no need to come to each of them.
+  if ledger.has_scored_all() { return none }
+
+  // A remembered score costs no budget, so the search would never end if it kept meeting those.
+  // This makes every round meet something new.
+  if ledger.has_met(row) {
+    unmet = try next_unmet(ledger, edit rank)
+    _ = ledger.score_of(unmet, score)
+  }
+
+  prove ledger.accounts_for_calls_since(old ledger)
+  found = try ledger.score_of(row, score)
+  Scored { row, score: found }
 }
 
 // No row is in it twice, so that one common row can't crowd out the rest. keys has each one's key.
@@ -88,11 +117,16 @@ fn Pyramid.begin_with<Value: Owned + Equal + Copy, Score: Owned + Ordered + Copy
   proved require every start in starts { rows.fits(start, ledger.space.sizes) }
   claim terminates
   claim before evaluate<Value, Score>(candidate) { (old ledger).may_ask(candidate) } except [score]
+  claim before evaluate<Value, Score>(_) { (old ledger).may_go_on() } except [score]
   claim if succeeds { ledger.accounts_for_calls_since(old ledger) } except [score]
   claim if fails { ledger.accounts_for_failure_since(old ledger) } except [score]
   claim if succeeds { @fits(ledger.space.sizes) }
 
-  for row in starts { _ = ledger.score_of(row, score) }
+  for row in starts {
+    invariant ledger.accounts_for_calls_since(old ledger)
+
+    _ = ledger.score_of(row, score)
+  }
 
   for row in starts {
     invariant ledger.accounts_for_calls_since(old ledger) and @fits(ledger.space.sizes)
@@ -115,6 +149,7 @@ fn Pyramid.improve<Value: Owned + Equal + Copy, Score: Owned + Ordered + Copy, E
   proved require ledger.vouches_for(start) and @fits(ledger.space.sizes)
   claim terminates
   claim before evaluate<Value, Score>(candidate) { (old ledger).may_ask(candidate) } except [score]
+  claim before evaluate<Value, Score>(_) { (old ledger).may_go_on() } except [score]
   claim if succeeds { ledger.accounts_for_calls_since(old ledger) } except [score]
   claim if fails { ledger.accounts_for_failure_since(old ledger) } except [score]
   claim if succeeds { @fits(ledger.space.sizes) }
@@ -138,6 +173,7 @@ fn Pyramid.ascend<Value: Owned + Equal + Copy, Score: Owned + Ordered + Copy, E>
   proved require ledger.vouches_for(start) and @fits(ledger.space.sizes)
   claim terminates
   claim before evaluate<Value, Score>(candidate) { (old ledger).may_ask(candidate) } except [score]
+  claim before evaluate<Value, Score>(_) { (old ledger).may_go_on() } except [score]
   claim if succeeds { ledger.accounts_for_calls_since(old ledger) } except [score]
   claim if fails { ledger.accounts_for_failure_since(old ledger) } except [score]
   claim if succeeds { @fits(ledger.space.sizes) }
@@ -159,6 +195,7 @@ fn Pyramid.ascend<Value: Owned + Equal + Copy, Score: Owned + Ordered + Copy, E>
     // A new top level holds only this row, and so can't improve it.
     decreases top + 1 - height
     invariant 0 <= height <= @levels.size <= top + 1
+    invariant height == moves.mix.calls.size
     invariant @levels.size == top
       or height > top
       or (height == top and @levels[top].members == [current.row])
