@@ -67,6 +67,25 @@ fn measure(problem: Problem, width: Int, runs: Int) {
   )
 }
 
+// How often each patience finds the best of some traps with no target, and what that costs.
+fn measure_patience(width: Int, patiences: [Int]) {
+  allowed = List.filled(width, [0, 1].list())
+  for patience in patiences {
+    outcomes = List.filled_by(20, seed => {
+      var rng = random.new(seed)
+      linkage.maximize(allowed, 5_000_000, edit rng, traps_in_turn, patience: patience)
+    })
+
+    solved = outcomes.count(outcome => outcome.score == width)
+    median = outcomes.map(outcome => outcome.evaluations).sorted()[10]
+    Console.print(
+      "trap, {width} positions, patience {patience}: solved {solved} of 20, median {median} evaluations"
+    )
+  }
+}
+
+fn traps_in_turn(row: [Int]) -> Int { row.chunks(5).map(block => Problem.trap.score(block)).sum() }
+
 fn main() {
   measure(:count_ones, 1000, 21)
   measure(:trap, 50, 21)
@@ -76,4 +95,7 @@ fn main() {
   measure(:ring, 200, 21)
   measure(:hierarchy, 256, 21)
   measure(:trap, 1000, 1)
+  measure_patience(50, [500, 1_000, 2_000, 3_000])
+  measure_patience(100, [3_000, 5_000])
+  measure_patience(200, [3_000, 10_000, 30_000])
 }

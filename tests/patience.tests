@@ -70,6 +70,17 @@ test "ten traps stall partway through the search that they'd have without a pati
   expect search.outcome.score == sign * score and search.asked == whole.asked[..evaluations]
 }
 
+test "on ten traps, a patience of 500 seldom finds the best, and one of 3,000 does" {
+  (patience, solved) = each((500, 1), (3_000, 20))
+  scores = List.filled_by(20, seed => {
+    switches(50, u32(seed))
+      .with_patience(patience)
+      .search(:maximize, 20_000, none, traps).outcome.score
+  })
+
+  expect scores.count(score => score == 50) == solved
+}
+
 test "a start counts like any other score, and a repeat of one doesn't" (seed: u32) {
   direction = each(Direction.all)
   (problem, sign) = (switches(3, seed).with_patience(2), direction.sign())
