@@ -66,3 +66,72 @@ All through callers that aren't committed.
   at a position or 200,000 starts, and scoring every candidate of 20 switches. The slowest took 19 s
   in a development build.
 - bench/main.stet still gives the evaluations and the seeds solved that are in README.md's tables.
+
+## 2027-01-08, a second look
+
+The code is the same, so the two bugs above are still open. This review looked at the groups, at how
+good the answer is, and at callers' own types. It found two more bugs. Neither gives a wrong
+candidate or loses a score.
+
+### Bugs
+
+**3. Pinned positions make a search report fewer of the groups that it found, or none.**
+- Input: `maximize` on ten traps, with seed 1 and a budget of 2,000. Then the same, with 2,000 more
+  positions at the end that each allow only 0, and that the score ignores.
+- Right answer: as many groups both times. The two searches try the same candidates, and a position
+  that can't vary says nothing about those that do. SPEC.md promises "the groups it discovered".
+  README.md says that the search leaves a pinned position alone, and doesn't warn that it costs
+  groups.
+- It gave 9 groups without the pinned positions, and none with them. The table has the totals for
+  seeds 1 to 20, which have 200 traps in all. The scores were the same with and without pins. With a
+  budget of 20,000, all 200 were listed and confirmed either way.
+
+| Budget | Pinned | Traps listed | Groups confirmed |
+|-:|-:|-:|-:|
+| 2,000 | 0 | 157 | 19 |
+| 2,000 | 100 | 137 | 4 |
+| 2,000 | 2,000 | 25 | 0 |
+| 3,000 | 0 | 180 | 89 |
+| 3,000 | 100 | 173 | 51 |
+| 3,000 | 2,000 | 136 | 12 |
+
+**4. With many starts, a search can work for minutes after it has scored every candidate.** This one
+is minor, since it takes thousands of starts and thousands of values at a position.
+- Input: `maximize_from` on one position with the values 0 to 99,999, each its own score, with seed
+  1, a budget of 200,000 and 5,000 random starts.
+- Right answer: `:all_scored` in about a second. With no starts, it makes the same 100,000 calls in
+  0.8 s. After the last of them, there's nothing left to find.
+- It gave that answer after 195 s, and 194 s of those came after the last call. Two positions of
+  1,000 values, with a flat score and 20,000 starts, went on for 12 s after the last call.
+
+### For the owner to decide
+
+Both follow from what README.md says, and look deliberate.
+- **Should the search go on climbing from its best candidate?** A climb tries each position once, so
+  the answer can be one that a single change improves, even after a large budget. Take 100 switches,
+  worth the number that are on before the first that's off. With a budget of 100,000, seeds 1 to 5
+  gave 62, 85, 94, 93 and 78, where turning on the next switch is better. Repeating one climb would
+  reach 100 within about 10,000 evaluations. On a smooth valley of 10 positions with 100 values
+  each, one change improved 4 of 5 answers at the same budget.
+- **Should the tree be optional, or cheaper for pinned positions?** Twenty switches beside 30,000
+  pinned positions, with a budget of 100, took 23 s and 3.4 GB, nearly all after the last call. That
+  grows by the square, so 100,000 would need about 40 GB, which wasn't tried. A caller can't decline
+  the tree, and gets neither the outcome nor the record until it's built.
+
+### What was tried
+
+All through callers that aren't committed.
+- Problems built from known groups, with 2 to 10 values a position and budgets of up to 3 million:
+  traps, blocks that are worth nothing until complete, blocks that have to match, and plain sums. No
+  confirmed group reached across two blocks, and every block was listed at a budget of a million.
+- 100,000 generated problems in six parts, with a growing patience and a new target in each part.
+  The parts scored what one search does. Giving the record twice over changed no outcome.
+- Nine importing projects, which each ran and passed `stet prove`. Their values included optionals,
+  lists, sets and a record with its own `==`. Their scores included Duration, Decimal, F32, Bool,
+  Text, lists and an ordered record.
+- README.md's two programs print what it says, and a project that has them passes `stet release`.
+- NaN inside a list, a record, a Map or a Frozen was refused. The smallest and largest Int worked as
+  scores, and so did rows of 62 to 64, 126 and 127 switches.
+- A record of a million entries came back the same from its bytes, and was refused when cut short.
+- Up to 10,000 switches, 1,000 positions of 20 values, and every candidate of two positions with
+  2,000 values. The slowest took 23 s.
