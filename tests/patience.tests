@@ -214,3 +214,44 @@ test "once a new score is the best, no earlier result counts" {
   search = switches(40, 1).with_patience(2).search_from(work, :maximize, 100, none, _ => 1)
   expect search.outcome.ending == :stalled and search.outcome.evaluations == 3
 }
+
+test "a start that can't be afforded is a spent budget, and the next part scores it" {
+  direction = each(Direction.all)
+  (problem, sign) = (switches(3, 1).with_patience(2), direction.sign())
+  starts: List<List<Int>> = [[1, 0, 0], [1, 1, 1], [0, 0, 0]]
+  var record = Record<Int, Int> {
+    entries: [
+      Entry { candidate: [1, 1, 0], score: 2 * sign },
+      Entry { candidate: [0, 0, 0], score: 0 },
+    ],
+  }
+
+  first = problem.search_recorded(edit record, starts, direction, 1, none, c => sign * c.sum())
+  expect first.asked == [[1, 0, 0]] and first.outcome.ending == :budget_spent
+  expect first.outcome.best == [1, 1, 0] and first.outcome.score == 2 * sign
+
+  next = problem.search_recorded(edit record, starts, direction, 1, none, c => sign * c.sum())
+  expect next.asked == [[1, 1, 1]]
+  expect next.outcome.best == [1, 1, 1] and next.outcome.score == 3 * sign
+}
+
+test "a start with an earlier result counts unless it comes after one that can't be afforded" {
+  direction = each(Direction.all)
+  (unknown, known) = ([0, 0, 1].list(), [1, 1, 0].list())
+  (second, third, budget, ending) = each(
+    (unknown, known, 1, Ending.budget_spent),
+    (known, unknown, 1, Ending.stalled),
+    (known, unknown, 10, Ending.stalled),
+  )
+
+  work = Work {
+    earlier: [
+      Entry { candidate: [1, 1, 1], score: 5 * direction.sign() },
+      Entry { candidate: known, score: 0 },
+    ],
+    starts: [[0, 0, 0], second, third],
+  }
+
+  search = switches(3, 1).with_patience(2).search_from(work, direction, budget, none, _ => 0)
+  expect search.asked == [[0, 0, 0]] and search.outcome.ending == ending
+}
