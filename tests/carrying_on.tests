@@ -85,6 +85,27 @@ test "every rule holds with earlier results and starts from anywhere" (
   expect (outcome.ending, outcome.evaluations) == expected
 }
 
+type FewPositions = Int where 1 <= it <= 8
+
+// Few candidates have an earlier result by chance unless the problem is narrow. Each budget is
+// tried, so that one runs out at every step of the starts, the climbs and the mixing.
+test "a search that has stalled is the same with any larger budget" (
+  width: FewPositions,
+  seed: u32,
+  direction: Direction,
+) {
+  var rng = random.stream(seed, 1)
+  problem = problems.scattered(width, width, seed).with_patience(each(2, 3, 5, 8, 20))
+  work = drawn_work(problem, edit rng)
+  unlimited = problem.search_from(work, direction, Int.max_value(), none, c => problem.score(c))
+  for budget in 1..=unlimited.asked.size + 1 {
+    search = problem.search_from(work, direction, budget, none, c => problem.score(c))
+    if search.outcome.ending == :stalled or budget > unlimited.asked.size {
+      expect search == unlimited
+    }
+  }
+}
+
 data Unplugged {}
 
 test "a search in parts, some of which fail, is one search" (
