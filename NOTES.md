@@ -27,13 +27,16 @@
     plus the last part's budget. It scores the same candidates in the same order, with the same
     best, and the same groups and tree if the last part scores anything.
 11. My starts are scored first, in order, and each is climbed from and mixed before a random
-    candidate is drawn. Their climbs are never evidence for a confirmed group.
+    candidate is drawn. Those after one that can't be afforded count for nothing. Their climbs are
+    never evidence for a confirmed group.
 12. A patience only changes where a search stops. Until then, it scores the same candidates in the
     same order as it would without one.
 13. A search never stalls before my patience has run out, and scores nothing after it has. It runs
     out when that many scores in a row have been no better than the best before them. A tie is no
     better, and the very first score is better. A start's score counts like any other, and coming
     back to a candidate doesn't count it again.
+14. A search that says it has stalled would stall at the same place with any larger budget, whatever
+    its earlier results and starts.
 
 ## Other rules that a user would notice
 - A value that's listed twice at a position counts once. So do 0.0 and -0.0, since they're equal.

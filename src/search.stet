@@ -125,7 +125,8 @@ fn Pyramid.begin_with<Value: Owned + Equal + Copy, Score: Owned + Ordered + Copy
   for row in starts {
     invariant ledger.accounts_for_calls_since(old ledger)
 
-    _ = ledger.score_of(row, score)
+    // A later start may be an earlier result, and coming to it would use up patience out of turn.
+    _ = ledger.score_of(row, score) else break
   }
 
   for row in starts {
