@@ -1,7 +1,7 @@
 // A position that allows only one value gives the search nothing to do.
 import linkage
 import random
-import ./problems { Direction, Problem }
+import ./problems { Direction, Problem, switches, traps }
 
 type Width = Int where 0 <= it <= 20
 type Pins = Int where 1 <= it <= 40
@@ -40,4 +40,27 @@ test "a group is reported by its positions in the whole row" {
 
   expect outcome.best == [7, 1, 1, 7, 1, 1, 7, 1, 1, 7]
   expect outcome.groups == [[1, 4, 7], [2, 5, 8]]
+}
+
+test "ten traps give the same nine groups with 2,000 pinned positions after them" {
+  (direction, pins) = (each(Direction.all), each(0, 2_000))
+  sign = direction.sign()
+  problem = Problem { allowed: switches(50, 1).allowed + List.filled(pins, [-1].list()), seed: 1 }
+  outcome = problem.search(direction, 2_000, none, c => sign * traps(c[..50])).outcome
+  expect outcome.score == 49 * sign
+  expect outcome.groups
+    == [0, 1, 2, 3, 4, 5, 6, 8, 9].map(trap => List.filled_by(5, at => 5 * trap + at))
+  expect outcome.confirmed_groups == [[45, 46, 47, 48, 49]]
+}
+
+test "ten traps give the same nine groups with nine pinned positions before each switch" {
+  direction = each(Direction.all)
+  sign = direction.sign()
+  allowed = List.filled_by(500, at => if at % 10 == 9 { [0, 1].list() } else { [-1].list() })
+  problem = Problem { allowed, seed: 1 }
+  outcome = problem.search(direction, 2_000, none, c => sign * traps(unpinned(c))).outcome
+  expect outcome.score == 49 * sign
+  expect outcome.groups
+    == [0, 1, 2, 3, 4, 5, 6, 8, 9].map(trap => List.filled_by(5, at => 50 * trap + 10 * at + 9))
+  expect outcome.confirmed_groups == [[459, 469, 479, 489, 499]]
 }
