@@ -14,16 +14,41 @@ test "pinned positions make no difference to what's tried" (
   direction: Direction,
 ) {
   plain = problems.scattered(width, width, seed)
-  var allowed = copy plain.allowed, rng = random.new(seed)
+  without = plain.search(direction, 1_000, none, c => plain.score(c))
+  among = with_pins(plain, pins).search(direction, 1_000, none, c => plain.score(unpinned(c)))
+  expect among.asked.map(candidate => unpinned(candidate)) == without.asked
+  expect unpinned(among.outcome.best) == without.outcome.best
+  expect among.outcome.ending == without.outcome.ending
+}
+
+// The budgets go from too little to show a group to enough to confirm most, and the narrow problems
+// have links that tie.
+test "pinned positions make no difference to which groups are listed and confirmed" (
+  width: Width,
+  pins: Pins,
+  seed: u32,
+  direction: Direction,
+) {
+  plain = each(problems.scattered(width, width, seed), switches(width, seed))
+  (pinned, budget) = (with_pins(plain, pins), 1 + Int(seed) % 100 + each(0, 300, 1_000))
+  without = plain.search(direction, budget, none, c => plain.score(c)).outcome
+  among = pinned.search(direction, budget, none, c => plain.score(unpinned(c))).outcome
+
+  places = List.filled_by(width + pins, at => at).filter(at => not pinned.allowed[at].has(-1))
+  expect among.groups == without.groups.map(group => group.map(at => places[at]))
+  expect among.confirmed_groups
+    == without.confirmed_groups.map(group => group.map(at => places[at]))
+  expect among.tree.last()?.positions == List.filled_by(width + pins, at => at)
+}
+
+// Adds positions anywhere that only allow -1, and may list it twice.
+fn with_pins(plain: Problem, pins: Int) -> Problem {
+  var allowed = copy plain.allowed, rng = random.new(plain.seed)
   for _ in 0..pins {
     allowed.insert(rng.below(allowed.size + 1), List.filled(1 + rng.below(2), -1))
   }
 
-  without = plain.search(direction, 1_000, none, c => plain.score(c))
-  among = Problem { allowed, seed }.search(direction, 1_000, none, c => plain.score(unpinned(c)))
-  expect among.asked.map(candidate => unpinned(candidate)) == without.asked
-  expect unpinned(among.outcome.best) == without.outcome.best
-  expect among.outcome.ending == without.outcome.ending
+  Problem { ..plain, allowed }
 }
 
 fn unpinned(candidate: [Int]) -> List<Int> { candidate.filter(value => value != -1) }
