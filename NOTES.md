@@ -37,6 +37,8 @@
     back to a candidate doesn't count it again.
 14. A search that says it has stalled would stall at the same place with any larger budget, whatever
     its earlier results and starts.
+15. Pinned positions change neither what's tried, nor which groups are listed and confirmed. The
+    tree still has every position.
 
 ## Other rules that a user would notice
 - A value that's listed twice at a position counts once. So do 0.0 and -0.0, since they're equal.

@@ -6,8 +6,14 @@ import ./rows { Row }
 // position has no choices.
 type Column { holders: List<BitSet>, entropy: F64 }
 
-// Entropies here are in nats, and are totals over the sample, not averages for one row.
-pub type Sample { size: Size, columns: List<Column>, n_ln_n: List<F64> }
+// Entropies here are in nats, and are totals over the sample, not averages for one row. free_width
+// counts the positions that aren't pinned.
+pub type Sample {
+  size: Size,
+  pub readonly free_width: Size,
+  columns: List<Column>,
+  n_ln_n: List<F64>,
+}
 
 pub fn Sample.new(members: [Row], width: Size) -> Sample {
   size = members.size
@@ -17,7 +23,7 @@ pub fn Sample.new(members: [Row], width: Size) -> Sample {
     Column { holders, entropy: n_ln_n[size] - holders.sum(set => n_ln_n[set.count()]) }
   })
 
-  Sample { size, columns, n_ln_n }
+  Sample { size, free_width: width, columns, n_ln_n }
 }
 
 fn holders_at(members: [Row], position: Int) -> List<BitSet> {
@@ -33,10 +39,8 @@ fn holders_at(members: [Row], position: Int) -> List<BitSet> {
 pub fn Sample.spread(take self, places: [Int], width: Size) -> Sample {
   var columns = List.filled(width, Column { holders: [], entropy: 0.0 })
   for at, column in take @columns { columns[places[at]] = column }
-  Sample { size: @size, columns, n_ln_n: @n_ln_n }
+  Sample { size: @size, free_width: @free_width, columns, n_ln_n: @n_ln_n }
 }
-
-pub fn Sample.width(self) -> Size { @columns.size }
 
 // Returns two positions' mutual information as a share of their joint entropy. It's 0 if they're
 // independent or one never varies, and exactly 1 if each one's choice gives away the other's.

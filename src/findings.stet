@@ -116,9 +116,10 @@ fn shown_by(sample: Sample, clusters: [Cluster]) -> List<Bool> {
 }
 
 // Whether two sets of positions vary together by more than chance explains. The more pairs of
-// positions there are, the more tries chance has had, so the more evidence it takes.
+// positions there are, the more tries chance has had, so the more evidence it takes. A pinned
+// position gives chance no try.
 fn is_beyond_chance(left: [Int], right: [Int], sample: Sample) -> Bool {
   total = left.sum(one => right.sum(other => sample.evidence(one, other)))
-  pairs = sample.width() * (sample.width() - 1) / 2
+  pairs = sample.free_width * (sample.free_width - 1) / 2
   total / F64(left.size * right.size) > (F64(pairs) * samples_per_false_alarm).ln()
 }

@@ -52,6 +52,27 @@ test "ties still give one tree over all the positions" (width: Width, seed: u32)
   }
 }
 
+// Pinned positions are in the reported tree, and this is why they can't change its groups.
+test "positions with no links leave the other joins as they were, even where links tie" (
+  width: Width,
+  added: Width,
+  seed: u32,
+) {
+  var rng = random.new(seed)
+  (levels, all) = (each(2, 3, 6), first_positions(width + added))
+  linked = rng.sample(all, width).sorted()
+  without = build(linked, (a, b) => random_link(seed, levels, a, b))
+  among = build(all, (a, b) => {
+    if linked.has(a) and linked.has(b) { random_link(seed, levels, a, b) } else { 0.0 }
+  })
+
+  expect linked_joins(among) == linked_joins(without)
+}
+
+fn linked_joins(tree: [Cluster]) -> List<(List<Int>, F64)> {
+  tree.filter(join => join.strength > 0.0).map(join => (join.positions, join.strength))
+}
+
 test "linked positions are joined however far apart they are" {
   tree = build(first_positions(6), (a, b) => if a % 2 == b % 2 { 1.0 } else { 0.0 })
   expect tree.any(cluster => cluster.positions == [0, 2, 4] and cluster.strength == 1.0)
