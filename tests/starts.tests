@@ -1,6 +1,6 @@
 // A search that's given candidates to begin from.
 import linkage { Entry, InvalidEntry }
-import random
+import random { Rng }
 import ./problems { Direction, Problem, Work, switches, traps }
 
 test "a start is scored first, and one climb from it sets the switches that count alone" (
@@ -112,3 +112,48 @@ test "a bad start is refused by its index, before anything is scored" {
 }
 
 fn unused(_candidate: [Int]) -> Int { panic("nothing should be scored") }
+
+type Values = Int where 1 <= it <= 30
+
+// A test can't time a search, but every climb and every mixing draws random numbers. One of each
+// draws a few hundred at most here. The last score may come from an earlier result, a start, a
+// start's climb or a later round.
+test "once every candidate has a score, a search does no more than finish its round" (
+  values: Values,
+  seed: u32,
+) {
+  var rng = random.stream(seed, 1)
+  problem = Problem { allowed: List.filled(2, List.filled_by(values, value => value)), seed }
+  candidates = List.filled_by(values * values, at => [at / values, at % values].list())
+  unscored = each(0, 1, rng.below(candidates.size + 1), candidates.size)
+  work = Work {
+    earlier: rng.sample(candidates, candidates.size - unscored)
+      .map(candidate => Entry { candidate, score: problem.score(candidate) }),
+    starts: rng.sample(candidates, rng.below(candidates.size + 1)),
+  }
+
+  // A budget that's just enough stops the search at its last call.
+  var at_last_call = if unscored == 0 {
+    random.new(seed)
+  } else {
+    rng_after(problem, work, unscored)
+  }
+
+  var at_end = rng_after(problem, work, unscored + 1)
+  expect List.filled_by(1_000, _ => at_last_call.next()).has(at_end.next())
+}
+
+fn rng_after(problem: Problem, work: Work, budget: Int) -> Rng {
+  var rng = random.new(problem.seed)
+  outcome = linkage.maximize_from(
+    problem.allowed,
+    budget,
+    edit rng,
+    c => problem.score(c),
+    earlier: work.earlier,
+    starts: work.starts,
+  )
+
+  expect outcome.ending == :all_scored
+  rng
+}
