@@ -27,8 +27,9 @@
     plus the last part's budget. It scores the same candidates in the same order, with the same
     best, and the same groups and tree if the last part scores anything.
 11. My starts are scored first, in order, and each is climbed from and mixed before a random
-    candidate is drawn. Those after one that can't be afforded count for nothing. Their climbs are
-    never evidence for a confirmed group.
+    candidate is drawn. Those after one that can't be afforded count for nothing. Once every
+    candidate has a score, from a call or an earlier result, those that are left aren't climbed
+    from. Their climbs are never evidence for a confirmed group.
 12. A patience only changes where a search stops. Until then, it scores the same candidates in the
     same order as it would without one.
 13. A search never stalls before my patience has run out, and scores nothing after it has. It runs

@@ -104,8 +104,9 @@ spec fn Pyramid.fits(self, sizes: [Int]) -> Bool {
   every level in @levels { level.fits(sizes) }
 }
 
-// Scores all the starts, and then climbs from each and mixes it. They may resemble each other, so
-// their climbs aren't among the peaks, which have to be independent to confirm a group.
+// Scores all the starts, and then climbs from each and mixes it, while there's a row left to score.
+// They may resemble each other, so their climbs aren't among the peaks, which have to be
+// independent to confirm a group.
 fn Pyramid.begin_with<Value: Owned + Equal + Copy, Score: Owned + Ordered + Copy, E>(
   edit self,
   starts: [Row],
@@ -132,6 +133,7 @@ fn Pyramid.begin_with<Value: Owned + Equal + Copy, Score: Owned + Ordered + Copy
   for row in starts {
     invariant ledger.accounts_for_calls_since(old ledger) and @fits(ledger.space.sizes)
 
+    if ledger.has_scored_all() { return }
     found = ledger.score_of(row, score) else return
     prove ledger.accounts_for_calls_since(old ledger)
     _ = @improve(Scored { row, score: found }, edit ledger, edit rng, score) else return
