@@ -1,10 +1,7 @@
 # Notes
 
 ## Open questions about the spec
-- Should earlier results use up a patience? The ticket doesn't say. A search's own record has to, or
-  rule 10 would break. But if they all counted at once, results from elsewhere could stall a search
-  before it scored anything, even its starts. So for now the best earlier result is the score to
-  beat, and each one listed after it counts when the search first comes to it. The others never do.
+None.
 
 ## Rules that must always hold
 1. My scoring function is never called more often than my budget allows.
@@ -16,8 +13,8 @@
    and comes with its own score. So it's never worse than a start that was scored. If an earlier
    result is listed twice, its first score stands.
 6. The search always ends, and leaves budget unspent only if it has reached my target, every
-   candidate has a score, or it has stalled. Earlier results count for the first two, and the open
-   question says how they count for the third.
+   candidate has a score, or it has stalled. Earlier results count for the first two, and rule 16 says
+   how they count for the third.
 7. The search fails only if my arguments are bad, or my scoring function fails or gives NaN.
 8. Each group that I get back is a cluster of the tree, and no position is in two of them.
 9. If I ask for a record, it has my earlier results as I gave them, and then each new score in
@@ -40,6 +37,9 @@
     its earlier results and starts.
 15. Pinned positions change neither what's tried, nor which groups are listed and confirmed. The
     tree still has every position.
+16. With a patience, my best earlier result is the score to beat. Each one listed after it counts
+    when the search first comes to it, and the others never do. Once a new score is the best, none
+    of them counts.
 
 ## Other rules that a user would notice
 - A value that's listed twice at a position counts once. So do 0.0 and -0.0, since they're equal.

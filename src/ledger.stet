@@ -39,8 +39,7 @@ pub type Ledger<Value: Owned + Equal + Copy, Score: Owned + Ordered + Copy> {
   // The keys of the earlier results that the search hasn't come to yet.
   unmet: Set<List<Int>> = Set(),
   // Those of them that are listed after the best, if there's a patience. Each adds to waited when
-  // the search comes to it. So a search that's carried on stalls where one search would, and
-  // results from elsewhere can't stall one before it has begun.
+  // the search comes to it, so that a search that's carried on stalls where one search would.
   unmet_since_best: Set<List<Int>> = Set(),
   // Each call with its score, in order. Whole candidates take far more memory than keys, so this
   // stays empty unless the caller wants a record.

@@ -178,7 +178,7 @@ test "a smaller patience than before only counts the scores since the record's b
   expect rest.outcome.score == 50
 }
 
-test "results from elsewhere set the score to beat, and leave the whole patience" {
+test "results that the search doesn't come to set the score to beat, and use no patience" {
   direction = each(Direction.all)
   sign = direction.sign()
   var record = Record<Int, Int> {}
@@ -187,6 +187,44 @@ test "results from elsewhere set the score to beat, and leave the whole patience
   search = problem.search_recorded(edit record, [], direction, 4_000, none, c => sign * traps(c))
   expect search.outcome.ending == :stalled and search.outcome.evaluations == 100
   expect search.outcome.score == sign * 50
+}
+
+test "with a shared start, results from another seed can use up the whole patience" {
+  direction = each(Direction.all)
+  sign = direction.sign()
+  (count, evaluations) = each((1, 0), (0, 200))
+  starts = List.filled(count, List.filled(200, 0))
+  var record = Record<Int, Int> {}
+  _ = switches(200, 1)
+    .search_recorded(edit record, starts, direction, 300, none, c => sign * traps(c))
+  search = switches(200, 2)
+    .with_patience(200)
+    .search_recorded(edit record, starts, direction, 20_000, none, c => sign * traps(c))
+  expect search.outcome.ending == :stalled and search.outcome.evaluations == evaluations
+}
+
+test "a good result from elsewhere can stall a search that would have done better alone" {
+  problem = switches(50, 1).with_patience(2_000)
+  good = Entry { candidate: List.filled(45, 1) + List.filled(5, 0), score: 49 }
+  (earlier, score) = each((List<Entry<Int, Int>>(), 50), ([good].list(), 49))
+  outcome = problem.search_from(Work { earlier }, :maximize, 20_000, none, traps).outcome
+  expect outcome.ending == :stalled and outcome.score == score
+}
+
+test "a record carries on in its own order, and stalls at once if it's sorted best first" {
+  direction = each(Direction.all)
+  (problem, sign) = (switches(50, 1), direction.sign())
+  (is_sorted, evaluations, score) = each((false, 1_297, 49), (true, 0, 47))
+  var record = Record<Int, Int> {}
+  first = problem.with_patience(500)
+    .search_recorded(edit record, [], direction, 20_000, none, c => sign * traps(c))
+  expect first.outcome.evaluations == 1_138 and first.outcome.score == 47 * sign
+
+  if is_sorted { record.entries.sort_by(entry => -sign * entry.score) }
+  rest = problem.with_patience(1_000)
+    .search_recorded(edit record, [], direction, 20_000, none, c => sign * traps(c))
+  expect rest.outcome.ending == :stalled and rest.outcome.evaluations == evaluations
+  expect rest.outcome.score == sign * score
 }
 
 test "an earlier result counts once, when the search comes to it, if it's listed after the best" {
