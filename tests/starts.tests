@@ -157,3 +157,21 @@ fn rng_after(problem: Problem, work: Work, budget: Int) -> Rng {
   expect outcome.ending == :all_scored
   rng
 }
+
+// Each gain only opens the way to the next.
+fn leading_ones(candidate: [Int]) -> Int { candidate.find(0) else candidate.size }
+
+test "climbing again from the answer finishes what a large budget left" {
+  direction = each(Direction.all)
+  (problem, sign) = (switches(100, 1), direction.sign())
+  var outcome = problem.search(direction, 100_000, none, c => sign * leading_ones(c)).outcome
+  expect outcome.score == 62 * sign
+  loop {
+    work = Work { starts: [outcome.best] }
+    next = problem.search_from(work, direction, 101, none, c => sign * leading_ones(c)).outcome
+    if next.score == outcome.score { break }
+    outcome = next
+  }
+
+  expect outcome.score == 100 * sign
+}
