@@ -13,8 +13,8 @@ None.
    and comes with its own score. So it's never worse than a start that was scored. If an earlier
    result is listed twice, its first score stands.
 6. The search always ends, and leaves budget unspent only if it has reached my target, every
-   candidate has a score, or it has stalled. Earlier results count for the first two, and rule 16 says
-   how they count for the third.
+   candidate has a score, or it has stalled. Earlier results count for the first two, and rule 16
+   says how they count for the third.
 7. The search fails only if my arguments are bad, or my scoring function fails or gives NaN.
 8. Each group that I get back is a cluster of the tree, and no position is in two of them.
 9. If I ask for a record, it has my earlier results as I gave them, and then each new score in
@@ -24,9 +24,9 @@ None.
     plus the last part's budget. It scores the same candidates in the same order, with the same
     best, and the same groups and tree if the last part scores anything.
 11. My starts are scored first, in order, and each is climbed from and mixed before a random
-    candidate is drawn. Those after one that can't be afforded count for nothing. Once every
-    candidate has a score, from a call or an earlier result, those that are left aren't climbed
-    from. Their climbs are never evidence for a confirmed group.
+    candidate is drawn. Their climbs are never evidence for a confirmed group. Starts after one that
+    can't be afforded count for nothing. Once every candidate has a score, from a call or an earlier
+    result, the starts that are left aren't climbed from.
 12. A patience only changes where a search stops. Until then, it scores the same candidates in the
     same order as it would without one.
 13. A search never stalls before my patience has run out, and scores nothing after it has. It runs
