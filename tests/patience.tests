@@ -1,6 +1,8 @@
 // A search that stops when it has stopped improving.
 import linkage { Ending, Entry, InvalidLimit, Outcome, Record }
 import random
+import ./helpers/problems as shared
+import ./helpers/setup { IntSetup }
 import ./problems { Direction, Problem, Search, Work, switches, traps }
 
 type Way = plain | from | recorded
@@ -201,6 +203,23 @@ test "with a shared start, results from another seed can use up the whole patien
     .with_patience(200)
     .search_recorded(edit record, starts, direction, 20_000, none, c => sign * traps(c))
   expect search.outcome.ending == :stalled and search.outcome.evaluations == evaluations
+}
+
+test "a shared start can't use up a patience that has the number of earlier results added" {
+  first = IntSetup {
+    allowed: shared.switches(200),
+    direction: each(setup.Direction.all),
+    starts: [List.filled(200, 0)],
+  }
+
+  var record = Record<Int, Int> {}
+  expect first.carry_on(edit record, 300, traps).outcome.score == 160
+
+  (patience, evaluations, score) = each((200, 0, 160), (500, 1_312, 167))
+  outcome = IntSetup { ..first, seed: 2, patience }.carry_on(edit record, 20_000, traps).outcome
+  expect outcome.ending == :stalled
+    and outcome.evaluations == evaluations
+    and outcome.score == score
 }
 
 test "a good result from elsewhere can stall a search that would have done better alone" {
