@@ -1,17 +1,17 @@
 type Choice = Int where 0 <= it < 4
 
-test "positions that give each other away have strength 1, whatever their choices are called" {
+test "columns that give each other away have strength 1, whatever their choices are called" {
   sample = Sample.new([[0, 7], [1, 2], [1, 2], [2, 0], [0, 7]], 2)
   expect sample.strength(0, 1) == 1.0
 }
 
-test "independent positions, and one that never varies, have strength 0" {
+test "independent columns, and one that never varies, have strength 0" {
   sample = Sample.new([[0, 0, 5], [0, 1, 5], [1, 0, 5], [1, 1, 5]], 3)
   expect sample.strength(0, 1) < 1e-12
   expect sample.strength(0, 2) == 0.0 and sample.strength(2, 2) == 0.0
 }
 
-test "a position that gives away one of another's two bits has strength one half" {
+test "a column that gives away one of another's two bits has strength one half" {
   sample = Sample.new([[0, 0], [0, 1], [1, 2], [1, 3]], 2)
   expect (sample.strength(0, 1) - 0.5).abs() < 1e-12
 }

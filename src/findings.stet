@@ -1,4 +1,7 @@
 // Works out what a search tells its caller about which positions belong together.
+//
+// A position here is always one of the caller's, and may be pinned. The search's rows leave those
+// out, so a place in a row is called a column.
 import ./dependence { Sample }
 import ./rows { Row }
 import ./tree { Cluster, are_apart }
@@ -10,22 +13,24 @@ pub data Findings { tree: List<Cluster>, groups: List<List<Int>>, confirmed: Lis
 
 // The members of the pyramid show a group soonest, but they have copied from each other, so some of
 // what they share is only inherited. The peaks were each climbed from a random row, so they can
-// tell a real dependency from that. The rows have the free positions, and the findings have them
-// all.
-pub fn Findings.new(members: [Row], peaks: [Row], free: [Int], width: Size) -> Findings {
-  claim are_sound(result.tree, result.groups, result.confirmed, width)
+// tell a real dependency from that. free has the position that each column of the rows stands for.
+pub fn Findings.new(members: [Row], peaks: [Row], free: [Int], position_count: Size) -> Findings {
+  claim are_sound(result.tree, result.groups, result.confirmed, position_count)
 
-  best = Sample.new(members, free.size).spread(free, width)
-  independent = Sample.new(peaks, free.size).spread(free, width)
+  var column_of = List<Int?>.filled(position_count, none)
+  for column, position in free { column_of[position] = column }
+
+  member_sample = Sample.new(members, free.size)
+  peak_sample = Sample.new(peaks, free.size)
 
   // No row is a member twice, so the members of a small problem are too few to show anything, and
   // come to look like random rows as the search goes on. Its peaks repeat, and soon outnumber them.
-  larger = if peaks.size > members.size { independent } else { best }
-  positions = List.filled_by(width, position => position)
-  clusters = tree.build(positions, (a, b) => larger.strength(a, b))
+  larger = if peaks.size > members.size { peak_sample } else { member_sample }
+  positions = List.filled_by(position_count, position => position)
+  clusters = tree.build(positions, (one, other) => link(column_of[one], column_of[other], larger))
 
-  is_suggested = shown_by(best, clusters)
-  is_confirmed = shown_by(independent, clusters)
+  is_suggested = shown_by(member_sample, clusters, column_of)
+  is_confirmed = shown_by(peak_sample, clusters, column_of)
   places = distinct_clusters(clusters, place => is_suggested[place] or is_confirmed[place])
   confirmed = places.filter(place => is_confirmed[place])
   Findings {
@@ -35,16 +40,21 @@ pub fn Findings.new(members: [Row], peaks: [Row], free: [Int], width: Size) -> F
   }
 }
 
+// A pinned position never varies, so it's linked to nothing.
+fn link(one: Int?, other: Int?, sample: Sample) -> F64 {
+  if one is some(left) and other is some(right) { sample.strength(left, right) } else { 0.0 }
+}
+
 // The groups are joins of a tree over all the positions, and no position is in two of them.
 pub spec fn are_sound(
   clusters: [Cluster],
   groups: [List<Int>],
   confirmed: [List<Int>],
-  width: Int,
+  position_count: Int,
 ) -> Bool {
   opaque
 
-  tree.is_tree(clusters, range_list(0, width))
+  tree.is_tree(clusters, range_list(0, position_count))
     and groups.all(
       group => group.size >= 2
         and tree.is_ascending(group)
@@ -102,24 +112,34 @@ spec fn are_separate_joins(places: [Int], clusters: [Cluster]) -> Bool {
 }
 
 // Says of each cluster whether the sample ties all of its positions together. That takes every join
-// inside it, since one real link between two parts says nothing of the other positions in them.
-fn shown_by(sample: Sample, clusters: [Cluster]) -> List<Bool> {
-  var is_shown = List.filled(clusters.size, true)
-  for place, cluster in clusters {
-    (left, right) = cluster.parts else continue
-    is_shown[place] = is_shown[left]
-      and is_shown[right]
-      and is_beyond_chance(clusters[left].positions, clusters[right].positions, sample)
+// inside it, since one real link between two parts says nothing of the other positions in them. A
+// sample shows nothing of a pinned position, or of a cluster that has one.
+fn shown_by(sample: Sample, clusters: [Cluster], column_of: [Int?]) -> List<Bool> {
+  var is_shown = List<Bool>()
+  for cluster in clusters {
+    is_shown.push(match cluster.parts {
+      none => column_of[cluster.positions[0]] is not none
+      some((left, right)) => is_shown[left]
+        and is_shown[right]
+        and is_beyond_chance(
+          columns_of(clusters[left], column_of),
+          columns_of(clusters[right], column_of),
+          sample,
+        )
+    })
   }
 
   is_shown
 }
 
-// Whether two sets of positions vary together by more than chance explains. The more pairs of
-// positions there are, the more tries chance has had, so the more evidence it takes. A pinned
-// position gives chance no try.
+fn columns_of(cluster: Cluster, column_of: [Int?]) -> List<Int> {
+  cluster.positions.filter_map(position => column_of[position])
+}
+
+// Whether two sets of columns vary together by more than chance explains. The more pairs of columns
+// there are, the more tries chance has had, so the more evidence it takes.
 fn is_beyond_chance(left: [Int], right: [Int], sample: Sample) -> Bool {
   total = left.sum(one => right.sum(other => sample.evidence(one, other)))
-  pairs = sample.free_width * (sample.free_width - 1) / 2
+  pairs = sample.column_count() * (sample.column_count() - 1) / 2
   total / F64(left.size * right.size) > (F64(pairs) * samples_per_false_alarm).ln()
 }
