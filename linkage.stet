@@ -6,10 +6,12 @@ pub module
 import random { Rng }
 import ./src/entries
 import ./src/findings { are_sound }
+import ./src/goal { Goal }
 import ./src/ledger {
-  Goal, Ledger, a_full_ledger_has_each_candidate, evaluate, has_new_best_lately, has_scoring_failed,
-  new_scores, waiting_tells_if_it_has_improved_lately,
+  Ledger, a_full_ledger_has_each_candidate, has_new_best_lately,
+  waiting_tells_if_it_has_improved_lately,
 }
+import ./src/scoring { evaluate, has_scoring_failed, new_scores }
 import ./src/search
 import ./src/space { Space }
 import ./src/tree
@@ -18,7 +20,7 @@ import ./src/tree
 pub type InvalidChoices = space.InvalidChoices
 
 // The scoring function returned NaN. The first evaluation is number 1.
-pub type ScoreIsNan = ledger.ScoreIsNan
+pub type ScoreIsNan = scoring.ScoreIsNan
 
 // An earlier result has the wrong length or a score of NaN, or a start has the wrong length or a
 // value that isn't allowed. Each case names the list, and holds the entry's index in it, from 0.

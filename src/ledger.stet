@@ -1,28 +1,14 @@
 // Keeps track of what has been scored. Every call of the scoring function is made here, so this is
 // the one place that keeps to the budget and avoids repeats.
 import ./entries { Entry, Record }
+import ./goal { Goal }
 import ./rows { Row }
+import ./scoring { ScoreIsNan, evaluate, has_scoring_failed, new_scores }
 import ./space { Space }
-
-pub type Goal = highest | lowest
-
-pub fn Goal.prefers<Score: Ordered>(self, one: Score, other: Score) -> Bool {
-  match self {
-    :highest => one > other
-    :lowest => one < other
-  }
-}
 
 pub type Budget = Int where it >= 0
 
 pub data Scored<Score: Owned> { row: Row, score: Score }
-
-// NaN is neither better nor worse than any score, so a search couldn't tell which to keep.
-pub data ScoreIsNan { evaluation: Int }
-
-ScoreIsNan is Shown {
-  fn text(self) -> Text { "evaluation {@evaluation} gave a score that is NaN" }
-}
 
 pub type Ledger<Value: Owned + Equal + Copy, Score: Owned + Ordered + Copy> {
   pub readonly space: Space<Value>,
@@ -228,13 +214,6 @@ pub fn Ledger.write_to(take self, edit record: Record<Value, Score>) {
   record.entries.append(take @recorded)
 }
 
-// A claim can't name the calls of a function parameter, so it names this function's instead. Never
-// call the scoring function in any other way.
-pub fn evaluate<Value, Score, E>(candidate: [Value], score: fn([Value]) -> Score fails E) -> Score
-    fails E {
-  score(candidate)
-}
-
 // The claims are written in terms of these definitions.
 
 pub spec fn Ledger.recall(self, row: [Int]) -> Score? {
@@ -309,16 +288,6 @@ pub spec fn Ledger.stands_for(
   @holds_just(earlier, earlier.size) and every index in 0..earlier.size {
     entries.counts(allowed, earlier, index) == entries.counts(@space.values, earlier, index)
   }
-}
-
-// Whether the scoring function has failed or returned NaN.
-pub spec fn has_scoring_failed<Value: Owned, Score: Owned + Ordered>() -> Bool {
-  evaluate failed or any evaluate<Value, Score>(_) returned found { found != found }
-}
-
-// The scores that the calls have given, in order.
-pub spec fn new_scores<Value: Owned, Score: Owned + Copy>() -> [Score] {
-  evaluate<Value, Score>.calls.filter_map(call => call.result)
 }
 
 // Whether there's a score at this index, and it's better than all those before it.

@@ -1,8 +1,9 @@
 // The ways in which a search changes a row. None of them leaves it with a worse score.
 import random { Rng }
-import ./ledger { Ledger, ScoreIsNan, Scored, evaluate }
+import ./ledger { Ledger, Scored }
 import ./level { Level }
 import ./rows { Row }
+import ./scoring { ScoreIsNan, evaluate }
 
 // Tries every other value at each position, one position at a time and in a random order. This is
 // what shows up the dependencies, since it leaves each group in one of its few good combinations.

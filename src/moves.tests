@@ -1,5 +1,5 @@
 import random
-import ./ledger { Goal }
+import ./goal { Goal }
 import ./space { Space }
 
 fn digits(goal: Goal, budget: Int) -> Ledger<Int, Int> {

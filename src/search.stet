@@ -5,10 +5,11 @@
 // The pyramid grows for as long as the search runs, so nobody has to choose a population's size.
 import random { Rng }
 import ./findings { Findings }
-import ./ledger { Ledger, ScoreIsNan, Scored, evaluate, ranks_are_evaluations }
+import ./ledger { Ledger, Scored, ranks_are_evaluations }
 import ./level { Level }
 import ./moves
 import ./rows { Row }
+import ./scoring { ScoreIsNan, evaluate }
 
 // Searches until the ledger closes, or every row has been scored.
 pub fn run<Value: Owned + Equal + Copy, Score: Owned + Ordered + Copy, E>(
