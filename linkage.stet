@@ -442,7 +442,7 @@ fn optimize<Value: Owned + Equal + Copy, Score: Owned + Ordered + Copy, E>(
   prove ledger.stands_for(allowed, record.entries)
   start_rows = entries.rows_of(starts, ledger.space)
   findings = search.run(edit ledger, start_rows, edit rng, score) catch problem {
-    prove if ledger.best is some(best) {
+    prove if ledger.memory.best is some(best) {
       is_unbeaten(best.score, goal, allowed, old record.entries)
     }
 
@@ -454,7 +454,7 @@ fn optimize<Value: Owned + Equal + Copy, Score: Owned + Ordered + Copy, E>(
     fail problem
   }
 
-  best = ledger.best else panic("a search scores at least one row")
+  best = ledger.memory.best else panic("a search scores at least one row")
   candidate = ledger.space.candidate(best.row)
 
   // The best row came from a call or an earlier result, and so did each row of a ledger that has

@@ -2,23 +2,21 @@
 // the one place that keeps to the budget and avoids repeats.
 import ./entries { Entry, Record }
 import ./goal { Goal }
-import ./rows { Row }
+import ./memory { Memory, Scored }
+import ./rows
 import ./scoring { ScoreIsNan, evaluate, has_scoring_failed, new_scores }
 import ./space { Space }
 
 pub type Budget = Int where it >= 0
 
-pub data Scored<Score: Owned> { row: Row, score: Score }
-
 pub type Ledger<Value: Owned + Equal + Copy, Score: Owned + Ordered + Copy> {
   pub readonly space: Space<Value>,
-  pub readonly goal: Goal,
   pub readonly budget: Budget,
   pub readonly target: Score?,
   pub readonly patience: Int?,
-  pub readonly best: Scored<Score>?,
-  // The scores of the earlier results, and of the calls. spent counts just the calls.
-  scores: Map<List<Int>, Score>,
+  // The scores of the earlier results that count, and then those of the calls.
+  pub readonly memory: Memory<Score>,
+  // How many calls have given a score.
   spent: Size = 0,
   // How many scores in a row have been no better than the best before them.
   waited: Size = 0,
@@ -32,20 +30,15 @@ pub type Ledger<Value: Owned + Equal + Copy, Score: Owned + Ordered + Copy> {
   pub readonly is_recording: Bool,
   pub readonly recorded: List<Entry<Value, Score>> = [],
 }
-  claim @spent <= @budget and @spent <= @scores.size
+  claim @spent <= @budget and @spent <= @memory.scores.size
   claim @recorded.size == if @is_recording { @spent } else { 0 }
-  claim every _, known in @scores { known == known }  // None is NaN.
-  claim every key, _ in @scores { rows.all_keys(@space.sizes).has(key) }
-  claim (@best is none) == (@scores.size == 0)
-  claim if @best is some(best) { @vouches_for(best) }
-  claim if @best is some(best) {
-    every _, known in @scores { not @goal.prefers(known, best.score) }
+  claim every key, _ in @memory.scores { rows.all_keys(@space.sizes).has(key) }
+  claim if @memory.best is some(best) { @vouches_for(best) }
+  claim if @patience is not none and @memory.best is some(best) {
+    has_been_best_for(@memory.goal, @memory.history(), best.score, @waited + @unmet_since_best.size)
   }
-  claim if @patience is not none and @best is some(best) {
-    has_been_best_for(@goal, in_order(@scores), best.score, @waited + @unmet_since_best.size)
-  }
-  claim if @best is none { @waited == 0 and @unmet_since_best.size == 0 }
-  claim every key in @unmet_since_best { @scores.has(key) }
+  claim if @memory.best is none { @waited == 0 and @unmet_since_best.size == 0 }
+  claim every key in @unmet_since_best { @memory.scores.has(key) }
   claim @unmet_since_best.size == 0 or @waited >= @spent
 
 pub fn Ledger.new(
@@ -56,36 +49,35 @@ pub fn Ledger.new(
   patience: Int? = none,
   is_recording: Bool = false,
 ) -> Ledger<Value, Score> {
-  Ledger { space, goal, budget, target, patience, best: none, scores: Map(), is_recording }
+  Ledger { space, budget, target, patience, memory: Memory.new(goal), is_recording }
 }
 
 // Takes in the first score of each earlier result that's still allowed.
 pub fn Ledger.inherit(edit self, earlier: [Entry<Value, Score>]) {
   proved require entries.are_well_formed(earlier, @space.values.size)
-  proved require @scores.size == 0
+  proved require @memory.scores.size == 0
   claim identical(self, Ledger {
     ..old self,
-    best: @best,
-    scores: @scores,
+    memory: @memory,
     unmet: @unmet,
     unmet_since_best: @unmet_since_best,
   })
 
-  claim @holds_just(earlier, earlier.size) and @history().size <= earlier.size
+  claim @memory.goal == old @memory.goal
+  claim @holds_just(earlier, earlier.size) and @memory.history().size <= earlier.size
 
   // In a record, most candidates are much like the one before.
   var row = List.filled(@space.sizes.size, 0)
   for done, entry in earlier {
     invariant identical(self, Ledger {
       ..old self,
-      best: @best,
-      scores: @scores,
+      memory: @memory,
       unmet: @unmet,
       unmet_since_best: @unmet_since_best,
     })
 
     invariant rows.fits(row, @space.sizes) and @holds_just(earlier, done)
-    invariant @scores.size <= done
+    invariant @memory.scores.size <= done and @memory.goal == old @memory.goal
 
     row = @space.find_row(entry.candidate, row) else continue
     key = rows.pack(row, @space.sizes)
@@ -99,12 +91,14 @@ pub fn Ledger.inherit(edit self, earlier: [Entry<Value, Score>]) {
       space.a_row_has_one_candidate(@space, other, entry.candidate)
     }
 
-    prove entries.counts(@space.values, earlier, done) == not @scores.has(key)
-    if @scores.has(key) { continue }
+    prove entries.counts(@space.values, earlier, done) == not @memory.scores.has(key)
+    if @memory.scores.has(key) { continue }
     @unmet.add(key)
     @remember(key, row, entry.score, is_earlier: true)
   }
 }
+
+pub fn Ledger.prefers(self, one: Score, other: Score) -> Bool { @memory.goal.prefers(one, other) }
 
 pub fn Ledger.evaluations(self) -> Size { @spent }
 
@@ -114,18 +108,18 @@ pub fn Ledger.has_met(self, row: [Int]) -> Bool {
   claim result == @is_met(row)
 
   key = rows.pack(row, @space.sizes)
-  @scores.has(key) and not @unmet.has(key)
+  @memory.scores.has(key) and not @unmet.has(key)
 }
 
 pub fn Ledger.has_scored_all(self) -> Bool {
   claim result == @has_scored_first(rows.product_of(@space.sizes))
 
   proof counting_tells_if_all_are_scored(self)
-  @scores.size == rows.count(@space.sizes)
+  @memory.scores.size == rows.count(@space.sizes)
 }
 
 pub fn Ledger.has_reached_target(self) -> Bool {
-  @target is some(target) and @best is some(best) and not @goal.prefers(target, best.score)
+  @target is some(target) and @memory.best is some(best) and not @prefers(target, best.score)
 }
 
 pub fn Ledger.has_stalled(self) -> Bool { @patience is some(patience) and @waited >= patience }
@@ -154,7 +148,7 @@ pub fn Ledger.score_of<Value, Score, E>(
   }
 
   key = rows.pack(row, @space.sizes)
-  if @scores.get(key) is some(known) {
+  if @memory.scores.get(key) is some(known) {
     @unmet.swap_remove(key)
     if @unmet_since_best.swap_remove(key) { @waited += 1 }
     return known
@@ -175,30 +169,27 @@ pub fn Ledger.score_of<Value, Score, E>(
 // Keeps a new score, which either is the best or lengthens the wait for a better one.
 fn Ledger.remember(edit self, take key: List<Int>, row: [Int], found: Score, is_earlier: Bool) {
   proved require rows.fits(row, @space.sizes) and key == rows.key_of(row, @space.sizes)
-  proved require not @scores.has(key) and found == found
+  proved require not @memory.scores.has(key) and found == found
   proved require not is_earlier or @spent == 0
 
-  spec history = @history()
   proof rows.all_keys_has_each_row(row, @space.sizes)
-  if @best is some(best) and not @goal.prefers(found, best.score) {
-    if not is_earlier { @waited += 1 } else if @patience is not none { @unmet_since_best.add(key) }
-  } else {
-    @best = Scored { row, score: found }
+  if @memory.remember(key, row, found) {
     @waited = 0
     @unmet_since_best = Set()
+  } else if not is_earlier {
+    @waited += 1
+  } else if @patience is not none {
+    @unmet_since_best.add(key)
   }
-
-  @scores.put(key, found)
-  prove identical(@history(), history + [found])
 }
 
 // Moves the recorded calls to the end of a record, and gives it the best candidate so far.
 pub fn Ledger.write_to(take self, edit record: Record<Value, Score>) {
   claim identical(record.entries, old record.entries + (old self).recorded)
-  claim (record.best is none) == ((old self).best is none)
+  claim (record.best is none) == ((old self).memory.best is none)
 
   // Only the candidate that's written has the best row.
-  claim if record.best is some(written) and (old self).best is some(best) {
+  claim if record.best is some(written) and (old self).memory.best is some(best) {
     identical(written.score, best.score)
       and space.allows((old self).space.values, written.candidate)
       and every other: List<Value> {
@@ -210,30 +201,18 @@ pub fn Ledger.write_to(take self, edit record: Record<Value, Score>) {
   }
 
   record.best =
-    @best.map(best => Entry { candidate: @space.candidate(best.row), score: best.score })
+    @memory.best.map(best => Entry { candidate: @space.candidate(best.row), score: best.score })
   record.entries.append(take @recorded)
 }
 
 // The claims are written in terms of these definitions.
 
 pub spec fn Ledger.recall(self, row: [Int]) -> Score? {
-  @scores.get(rows.key_of(row, @space.sizes))
+  @memory.scores.get(rows.key_of(row, @space.sizes))
 }
 
 pub spec fn Ledger.is_met(self, row: [Int]) -> Bool {
   @recall(row) is not none and not @unmet.has(rows.key_of(row, @space.sizes))
-}
-
-// The scores of the earlier results that count, and then those of the calls, in order.
-pub spec fn Ledger.history(self) -> [Score] { in_order(@scores) }
-
-// Few proofs need a Map's order, and it slows the rest down.
-spec fn in_order<Score: Owned + Copy>(scores: Map<List<Int>, Score>) -> [Score] {
-  opaque
-
-  claim result.size == scores.size
-
-  scores.values()
 }
 
 // The most rows that the search can still meet for the first time.
@@ -262,13 +241,13 @@ pub spec fn Ledger.holds_just(self, earlier: [Entry<Value, Score>], few: Int) ->
           @recall(@space.row_of(entry.candidate)) == entry.score
         }
     })
-    and (every key, _ in @scores {
+    and (every key, _ in @memory.scores {
       any index in 0..few {
         space.allows(@space.values, earlier[index].candidate)
           and rows.key_of(@space.row_of(earlier[index].candidate), @space.sizes) == key
       }
     })
-    and if @best is some(best) {
+    and if @memory.best is some(best) {
       any index in 0..few {
         entries.counts(@space.values, earlier, index)
           and best.score == earlier[index].score
@@ -341,7 +320,7 @@ pub spec fn Ledger.may_ask(self, candidate: [Value]) -> Bool {
     and not has_scoring_failed<Value, Score>()
     and every evaluate<Value, Score>(earlier) returned found {
       @space.row_of(earlier) != @space.row_of(candidate)
-        and if @target is some(target) { @goal.prefers(target, found) }
+        and if @target is some(target) { @prefers(target, found) }
     }
 }
 
@@ -349,7 +328,8 @@ pub spec fn Ledger.may_ask(self, candidate: [Value]) -> Bool {
 pub spec fn Ledger.may_go_on(self) -> Bool {
   scores = new_scores<Value, Score>()
   if @patience is some(patience) {
-    @spent + scores.size < patience or has_improved_lately(@goal, @history() + scores, patience)
+    @spent + scores.size < patience
+      or has_improved_lately(@memory.goal, @memory.history() + scores, patience)
   }
 }
 
@@ -358,12 +338,12 @@ pub spec fn Ledger.accounts_for_calls_since(self, start: Ledger<Value, Score>) -
   @keeps_scores_since(start)
     and @spent == start.spent + evaluate.calls.size
     and @spent == start.spent + new_scores<Value, Score>().size
-    and identical(@history(), start.history() + new_scores<Value, Score>())
+    and identical(@memory.history(), start.memory.history() + new_scores<Value, Score>())
     and evaluate never failed
     and (every evaluate<Value, Score>(_) returned found { found == found })
     and if @target is some(target) and not @has_reached_target() {
       not start.has_reached_target()
-        and every evaluate<Value, Score>(_) returned found { @goal.prefers(target, found) }
+        and every evaluate<Value, Score>(_) returned found { @prefers(target, found) }
     }
 }
 
@@ -377,7 +357,7 @@ pub spec fn Ledger.accounts_for_failure_since(self, start: Ledger<Value, Score>)
 // Whether self has what start had, and each score that a call has given since, and no others.
 pub spec fn Ledger.keeps_scores_since(self, start: Ledger<Value, Score>) -> Bool {
   identical(@space, start.space)
-    and @goal == start.goal
+    and @memory.goal == start.memory.goal
     and @budget == start.budget
     and identical(@target, start.target)
     and @patience == start.patience
@@ -385,7 +365,9 @@ pub spec fn Ledger.keeps_scores_since(self, start: Ledger<Value, Score>) -> Bool
     and start.recorded.size <= @recorded.size
     and identical(@recorded[..start.recorded.size], start.recorded)
     and (every key: List<Int> {
-      if start.scores.has(key) { identical(@scores.get(key), start.scores.get(key)) }
+      if start.memory.scores.has(key) {
+        identical(@memory.scores.get(key), start.memory.scores.get(key))
+      }
     })
     and (every evaluate<Value, Score>(candidate) returned found {
       if found == found {
@@ -395,14 +377,14 @@ pub spec fn Ledger.keeps_scores_since(self, start: Ledger<Value, Score>) -> Bool
           }
       }
     })
-    and (every key, _ in @scores {
-      start.scores.has(key) or any evaluate<Value, Score>(candidate) returned _ {
+    and (every key, _ in @memory.scores {
+      start.memory.scores.has(key) or any evaluate<Value, Score>(candidate) returned _ {
         space.allows(@space.values, candidate)
           and rows.key_of(@space.row_of(candidate), @space.sizes) == key
       }
     })
-    and (@best == start.best or any evaluate<Value, Score>(candidate) returned found {
-      @best is some(best)
+    and (@memory.best == start.memory.best or any evaluate<Value, Score>(candidate) returned found {
+      @memory.best is some(best)
         and best.score == found
         and space.allows(@space.values, candidate)
         and best.row == @space.row_of(candidate)
@@ -413,12 +395,13 @@ pub proof fn waiting_tells_if_it_has_improved_lately<Value: Owned + Equal + Copy
   ledger: Ledger<Value, Score>,
 ) {
   claim if ledger.patience is some(patience) and not ledger.has_stalled() {
-    ledger.spent < patience or has_improved_lately(ledger.goal, ledger.history(), patience)
+    ledger.spent < patience
+      or has_improved_lately(ledger.memory.goal, ledger.memory.history(), patience)
   }
 
   claim if ledger.patience is some(patience) and patience >= 1 and ledger.has_stalled() {
-    ledger.history().size > patience
-      and not has_improved_lately(ledger.goal, ledger.history(), patience)
+    ledger.memory.history().size > patience
+      and not has_improved_lately(ledger.memory.goal, ledger.memory.history(), patience)
   }
 }
 
@@ -432,9 +415,9 @@ pub proof fn history_stands_for_earlier_results<Value: Owned + Equal + Copy, Sco
 ) {
   about ledger.stands_for(allowed, earlier),
     has_new_best_lately(goal, scores, few, allowed, earlier)
-  spec history = ledger.history() + scores
+  spec history = ledger.memory.history() + scores
 
-  require ledger.stands_for(allowed, earlier), goal == ledger.goal
+  require ledger.stands_for(allowed, earlier), goal == ledger.memory.goal
 
   claim if has_new_best_lately(goal, scores, few, allowed, earlier) {
     has_improved_lately(goal, history, few)
@@ -443,7 +426,7 @@ pub proof fn history_stands_for_earlier_results<Value: Owned + Equal + Copy, Sco
   }
 
   prove every at in 0..scores.size {
-    is_improvement(goal, history, ledger.history().size + at)
+    is_improvement(goal, history, ledger.memory.history().size + at)
       == (is_improvement(goal, scores, at) and every index, entry in earlier {
         if entries.counts(allowed, earlier, index) { goal.prefers(scores[at], entry.score) }
       })
@@ -455,10 +438,10 @@ pub proof fn ranks_are_evaluations<Value: Owned + Equal + Copy, Score: Owned + O
   rank: Int,
 ) {
   require ledger.has_scored_first(rank)
-  claim rank <= ledger.scores.size
+  claim rank <= ledger.memory.scores.size
 
   rows.all_keys_has_no_repeats(ledger.space.sizes)
-  pigeonhole(rows.all_keys(ledger.space.sizes)[..rank], key => key, ledger.scores.keys())
+  pigeonhole(rows.all_keys(ledger.space.sizes)[..rank], key => key, ledger.memory.scores.keys())
 }
 
 pub proof fn a_full_ledger_has_each_candidate<Value: Owned + Equal + Copy, Score: Owned + Ordered + Copy>(
@@ -471,7 +454,7 @@ pub proof fn a_full_ledger_has_each_candidate<Value: Owned + Equal + Copy, Score
   require ledger.has_scored_first(rows.product_of(sizes))
   require space.allows(ledger.space.values, candidate)
 
-  claim ledger.scores.has(rows.key_of(row, sizes))
+  claim ledger.memory.scores.has(rows.key_of(row, sizes))
 
   // Only an equal candidate could have put its key there.
   claim every other: List<Value> {
@@ -490,8 +473,8 @@ proof fn counting_tells_if_all_are_scored<Value: Owned + Equal + Copy, Score: Ow
   ledger: Ledger<Value, Score>,
 ) {
   spec total = rows.product_of(ledger.space.sizes)
-  claim (ledger.scores.size == total) == ledger.has_scored_first(total)
+  claim (ledger.memory.scores.size == total) == ledger.has_scored_first(total)
 
-  pigeonhole(ledger.scores.keys(), key => key, rows.all_keys(ledger.space.sizes))
+  pigeonhole(ledger.memory.scores.keys(), key => key, rows.all_keys(ledger.space.sizes))
   if ledger.has_scored_first(total) { ranks_are_evaluations(ledger, total) }
 }

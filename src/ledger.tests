@@ -24,8 +24,8 @@ test "it scores each new row once, until the budget is spent" (
   }
 
   expect ledger.evaluations() == seen.size
-  expect ledger.best?.score == if goal == :highest { seen.max() } else { seen.min() }
-  if ledger.best is some(best) { expect 10 * best.row[0] + best.row[1] == best.score }
+  expect ledger.memory.best?.score == if goal == :highest { seen.max() } else { seen.min() }
+  if ledger.memory.best is some(best) { expect 10 * best.row[0] + best.row[1] == best.score }
 }
 
 test "it closes once a score is as good as the target" {
@@ -40,7 +40,7 @@ test "it closes once a score is as good as the target" {
 test "of two rows with the same score, the first stays the best" {
   var ledger = two_digits(each(Goal.all), 9)
   for ones in 0..2 { _ = ledger.score_of([0, ones], _ => 7) }
-  expect ledger.best?.row == [0, 0]
+  expect ledger.memory.best?.row == [0, 0]
 }
 
 test "a score of NaN is refused" {

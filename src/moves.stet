@@ -1,7 +1,8 @@
 // The ways in which a search changes a row. None of them leaves it with a worse score.
 import random { Rng }
-import ./ledger { Ledger, Scored }
+import ./ledger { Ledger }
 import ./level { Level }
+import ./memory { Scored }
 import ./rows { Row }
 import ./scoring { ScoreIsNan, evaluate }
 
@@ -20,7 +21,7 @@ pub fn climb<Value: Owned + Equal + Copy, Score: Owned + Ordered + Copy, E>(
   claim if fails { ledger.accounts_for_failure_since(old ledger) } except [score]
   claim ledger.steps_left() <= (old ledger).steps_left()
   claim if succeeds { ledger.vouches_for(current) }
-  claim not ledger.goal.prefers(old current.score, current.score)
+  claim not ledger.prefers(old current.score, current.score)
 
   for position in rows.shuffled_indexes(current.row.size, edit rng) {
     invariant ledger.accounts_for_calls_since(old ledger) and ledger.vouches_for(current)
@@ -52,10 +53,8 @@ pub fn mix<Value: Owned + Equal + Copy, Score: Owned + Ordered + Copy, E>(
   claim if fails { ledger.accounts_for_failure_since(old ledger) } except [score]
   claim ledger.steps_left() <= (old ledger).steps_left()
   claim if succeeds { ledger.vouches_for(current) }
-  claim not ledger.goal.prefers(old current.score, current.score)
-  claim if succeeds {
-    result == ledger.goal.prefers(current.score, old current.score)
-  }
+  claim not ledger.prefers(old current.score, current.score)
+  claim if succeeds { result == ledger.prefers(current.score, old current.score) }
 
   claim if succeeds and level.members == [old current.row] { not result }
 
@@ -81,7 +80,7 @@ pub fn mix<Value: Owned + Equal + Copy, Score: Owned + Ordered + Copy, E>(
   before = current.score
   for done, group in level.groups {
     invariant Level.donor.calls.size == done
-    invariant not ledger.goal.prefers(before, current.score)
+    invariant not ledger.prefers(before, current.score)
     invariant ledger.steps_left() <= (old ledger).steps_left()
     invariant ledger.accounts_for_calls_since(old ledger) and ledger.vouches_for(current)
 
@@ -90,7 +89,7 @@ pub fn mix<Value: Owned + Equal + Copy, Score: Owned + Ordered + Copy, E>(
     copy_group(edit current, donor, group, edit ledger, score)
   }
 
-  ledger.goal.prefers(current.score, before)
+  ledger.prefers(current.score, before)
 }
 
 fn copy_group<Value: Owned + Equal + Copy, Score: Owned + Ordered + Copy, E>(
@@ -107,7 +106,7 @@ fn copy_group<Value: Owned + Equal + Copy, Score: Owned + Ordered + Copy, E>(
   claim if fails { ledger.accounts_for_failure_since(old ledger) } except [score]
   claim ledger.steps_left() <= (old ledger).steps_left()
   claim if succeeds { ledger.vouches_for(current) }
-  claim not ledger.goal.prefers(old current.score, current.score)
+  claim not ledger.prefers(old current.score, current.score)
 
   // The whole group is copied and nothing else, or the row stays as it was.
   claim current.row == old current.row or is_copy(current.row, old current.row, donor, group)
@@ -142,14 +141,14 @@ fn keep_unless_worse<Value: Owned + Equal + Copy, Score: Owned + Ordered + Copy,
   claim if fails { ledger.accounts_for_failure_since(old ledger) } except [score]
   claim ledger.steps_left() <= (old ledger).steps_left()
   claim if succeeds { ledger.vouches_for(current) }
-  claim not ledger.goal.prefers(old current.score, current.score)
+  claim not ledger.prefers(old current.score, current.score)
   claim current.row == old current.row or current.row == old trial
   claim if succeeds
       and ledger.recall(old trial) is some(found)
-      and not ledger.goal.prefers(old current.score, found) {
+      and not ledger.prefers(old current.score, found) {
     current.row == old trial
   }
 
   found = ledger.score_of(trial, score) else return
-  if not ledger.goal.prefers(current.score, found) { current = Scored { row: trial, score: found } }
+  if not ledger.prefers(current.score, found) { current = Scored { row: trial, score: found } }
 }

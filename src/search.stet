@@ -5,8 +5,9 @@
 // The pyramid grows for as long as the search runs, so nobody has to choose a population's size.
 import random { Rng }
 import ./findings { Findings }
-import ./ledger { Ledger, Scored, ranks_are_evaluations }
+import ./ledger { Ledger, ranks_are_evaluations }
 import ./level { Level }
+import ./memory { Scored }
 import ./moves
 import ./rows { Row }
 import ./scoring { ScoreIsNan, evaluate }
