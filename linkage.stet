@@ -489,7 +489,7 @@ fn ending_of<Value: Owned + Equal + Copy, Score: Owned + Ordered + Copy>(
 ) -> Ending {
   if ledger.has_reached_target() { return :target_reached }
   if ledger.has_scored_all() { return :all_scored }
-  if ledger.has_stalled() { :stalled } else { :budget_spent }
+  if ledger.patience.has_run_out() { :stalled } else { :budget_spent }
 }
 
 // The claims above use these. Each call of evaluate is one call of the scoring function. That

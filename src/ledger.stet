@@ -3,6 +3,7 @@
 import ./entries { Entry, Record }
 import ./goal { Goal }
 import ./memory { Memory, Scored }
+import ./patience { Patience, has_been_best_for, has_improved_lately, is_improvement }
 import ./rows
 import ./scoring { ScoreIsNan, evaluate, has_scoring_failed, new_scores }
 import ./space { Space }
@@ -13,18 +14,13 @@ pub type Ledger<Value: Owned + Equal + Copy, Score: Owned + Ordered + Copy> {
   pub readonly space: Space<Value>,
   pub readonly budget: Budget,
   pub readonly target: Score?,
-  pub readonly patience: Int?,
+  pub readonly patience: Patience,
   // The scores of the earlier results that count, and then those of the calls.
   pub readonly memory: Memory<Score>,
   // How many calls have given a score.
   spent: Size = 0,
-  // How many scores in a row have been no better than the best before them.
-  waited: Size = 0,
   // The keys of the earlier results that the search hasn't come to yet.
   unmet: Set<List<Int>> = Set(),
-  // Those of them that are listed after the best, if there's a patience. Each adds to waited when
-  // the search comes to it, so that a search that's carried on stalls where one search would.
-  unmet_since_best: Set<List<Int>> = Set(),
   // Each call with its score, in order. Whole candidates take far more memory than keys, so this
   // stays empty unless the caller wants a record.
   pub readonly is_recording: Bool,
@@ -34,12 +30,23 @@ pub type Ledger<Value: Owned + Equal + Copy, Score: Owned + Ordered + Copy> {
   claim @recorded.size == if @is_recording { @spent } else { 0 }
   claim every key, _ in @memory.scores { rows.all_keys(@space.sizes).has(key) }
   claim if @memory.best is some(best) { @vouches_for(best) }
-  claim if @patience is not none and @memory.best is some(best) {
-    has_been_best_for(@memory.goal, @memory.history(), best.score, @waited + @unmet_since_best.size)
+  // Each score after the best has been counted or is pending. This is what ties the patience's
+  // count to the scores, and the three claims below cover what it leaves open.
+  claim if @patience.limit is not none and @memory.best is some(best) {
+    has_been_best_for(
+      @memory.goal,
+      @memory.history(),
+      best.score,
+      @patience.waited + @patience.pending.size,
+    )
   }
-  claim if @memory.best is none { @waited == 0 and @unmet_since_best.size == 0 }
-  claim every key in @unmet_since_best { @memory.scores.has(key) }
-  claim @unmet_since_best.size == 0 or @waited >= @spent
+  // A search can't stall before it has a score to return.
+  claim if @memory.best is none { @patience.waited == 0 and @patience.pending.size == 0 }
+  // A new key is never pending already, so adding it makes one more.
+  claim every key in @patience.pending { @memory.scores.has(key) }
+  // While results are pending, the best may be further back than the patience reaches. But then
+  // every call has been counted, so the calls still can't outnumber the patience.
+  claim @patience.pending.size == 0 or @patience.waited >= @spent
 
 pub fn Ledger.new(
   take space: Space<Value>,
@@ -49,35 +56,29 @@ pub fn Ledger.new(
   patience: Int? = none,
   is_recording: Bool = false,
 ) -> Ledger<Value, Score> {
-  Ledger { space, budget, target, patience, memory: Memory.new(goal), is_recording }
+  Ledger {
+    space,
+    budget,
+    target,
+    patience: Patience.new(patience),
+    memory: Memory.new(goal),
+    is_recording,
+  }
 }
 
 // Takes in the first score of each earlier result that's still allowed.
 pub fn Ledger.inherit(edit self, earlier: [Entry<Value, Score>]) {
   proved require entries.are_well_formed(earlier, @space.values.size)
   proved require @memory.scores.size == 0
-  claim identical(self, Ledger {
-    ..old self,
-    memory: @memory,
-    unmet: @unmet,
-    unmet_since_best: @unmet_since_best,
-  })
-
-  claim @memory.goal == old @memory.goal
+  claim @has_only_inherited_since(old self)
   claim @holds_just(earlier, earlier.size) and @memory.history().size <= earlier.size
 
   // In a record, most candidates are much like the one before.
   var row = List.filled(@space.sizes.size, 0)
   for done, entry in earlier {
-    invariant identical(self, Ledger {
-      ..old self,
-      memory: @memory,
-      unmet: @unmet,
-      unmet_since_best: @unmet_since_best,
-    })
-
+    invariant @has_only_inherited_since(old self)
     invariant rows.fits(row, @space.sizes) and @holds_just(earlier, done)
-    invariant @memory.scores.size <= done and @memory.goal == old @memory.goal
+    invariant @memory.scores.size <= done
 
     row = @space.find_row(entry.candidate, row) else continue
     key = rows.pack(row, @space.sizes)
@@ -92,10 +93,17 @@ pub fn Ledger.inherit(edit self, earlier: [Entry<Value, Score>]) {
     }
 
     prove entries.counts(@space.values, earlier, done) == not @memory.scores.has(key)
-    if @memory.scores.has(key) { continue }
-    @unmet.add(key)
-    @remember(key, row, entry.score, is_earlier: true)
+    if not @memory.scores.has(key) { @add_earlier(key, row, entry.score) }
   }
+}
+
+fn Ledger.add_earlier(edit self, take key: List<Int>, row: [Int], score: Score) {
+  proved require @is_new(key, row) and score == score and @spent == 0
+
+  proof rows.all_keys_has_each_row(row, @space.sizes)
+  is_best = @memory.remember(key, row, score)
+  @patience.note_earlier(key, is_best)
+  @unmet.add(key)
 }
 
 pub fn Ledger.prefers(self, one: Score, other: Score) -> Bool { @memory.goal.prefers(one, other) }
@@ -122,10 +130,8 @@ pub fn Ledger.has_reached_target(self) -> Bool {
   @target is some(target) and @memory.best is some(best) and not @prefers(target, best.score)
 }
 
-pub fn Ledger.has_stalled(self) -> Bool { @patience is some(patience) and @waited >= patience }
-
 pub fn Ledger.is_closed(self) -> Bool {
-  @evaluations() >= @budget or @has_reached_target() or @has_stalled()
+  @evaluations() >= @budget or @has_reached_target() or @patience.has_run_out()
 }
 
 // Returns a row's score, from memory if it has been scored before. Returns none if it hasn't, and
@@ -150,7 +156,7 @@ pub fn Ledger.score_of<Value, Score, E>(
   key = rows.pack(row, @space.sizes)
   if @memory.scores.get(key) is some(known) {
     @unmet.swap_remove(key)
-    if @unmet_since_best.swap_remove(key) { @waited += 1 }
+    @patience.come_to(key)
     return known
   }
 
@@ -160,27 +166,18 @@ pub fn Ledger.score_of<Value, Score, E>(
   candidate = @space.candidate(row)
   found = evaluate(candidate, score)
   if found != found { fail ScoreIsNan { evaluation: @evaluations() + 1 } }
-  @remember(key, row, found, is_earlier: false)
-  @spent += 1
-  if @is_recording { @recorded.push(Entry { candidate, score: found }) }
+  @add_call(key, row, Entry { candidate, score: found })
   found
 }
 
-// Keeps a new score, which either is the best or lengthens the wait for a better one.
-fn Ledger.remember(edit self, take key: List<Int>, row: [Int], found: Score, is_earlier: Bool) {
-  proved require rows.fits(row, @space.sizes) and key == rows.key_of(row, @space.sizes)
-  proved require not @memory.scores.has(key) and found == found
-  proved require not is_earlier or @spent == 0
+fn Ledger.add_call(edit self, take key: List<Int>, row: [Int], take entry: Entry<Value, Score>) {
+  proved require @is_new(key, row) and entry.score == entry.score and @spent < @budget
 
   proof rows.all_keys_has_each_row(row, @space.sizes)
-  if @memory.remember(key, row, found) {
-    @waited = 0
-    @unmet_since_best = Set()
-  } else if not is_earlier {
-    @waited += 1
-  } else if @patience is not none {
-    @unmet_since_best.add(key)
-  }
+  is_best = @memory.remember(key, row, entry.score)
+  @patience.note_call(is_best)
+  @spent += 1
+  if @is_recording { @recorded.push(entry) }
 }
 
 // Moves the recorded calls to the end of a record, and gives it the best candidate so far.
@@ -211,6 +208,11 @@ pub spec fn Ledger.recall(self, row: [Int]) -> Score? {
   @memory.scores.get(rows.key_of(row, @space.sizes))
 }
 
+// Whether the row is one that may be tried, and has this key and no score.
+spec fn Ledger.is_new(self, key: [Int], row: [Int]) -> Bool {
+  rows.fits(row, @space.sizes) and key == rows.key_of(row, @space.sizes) and @recall(row) is none
+}
+
 pub spec fn Ledger.is_met(self, row: [Int]) -> Bool {
   @recall(row) is not none and not @unmet.has(rows.key_of(row, @space.sizes))
 }
@@ -227,6 +229,21 @@ pub spec fn Ledger.has_scored_first(self, rank: Int) -> Bool {
 // Whether the row is one that may be tried, and this is the score that it was given.
 pub spec fn Ledger.vouches_for(self, scored: Scored<Score>) -> Bool {
   rows.fits(scored.row, @space.sizes) and @recall(scored.row) == scored.score
+}
+
+// Whether self differs from start only in what earlier results can change.
+pub spec fn Ledger.has_only_inherited_since(self, start: Ledger<Value, Score>) -> Bool {
+  @has_settings_of(start) and @spent == start.spent and identical(@recorded, start.recorded)
+}
+
+// Whether self was made with the same arguments as other.
+spec fn Ledger.has_settings_of(self, other: Ledger<Value, Score>) -> Bool {
+  identical(@space, other.space)
+    and @memory.goal == other.memory.goal
+    and @budget == other.budget
+    and identical(@target, other.target)
+    and @patience.limit == other.patience.limit
+    and @is_recording == other.is_recording
 }
 
 // Whether self has the scores of those of the first few earlier results that count, and no others.
@@ -269,32 +286,7 @@ pub spec fn Ledger.stands_for(
   }
 }
 
-// Whether there's a score at this index, and it's better than all those before it.
-pub spec fn is_improvement<Score: Ordered>(goal: Goal, scores: [Score], at: Int) -> Bool {
-  0 <= at < scores.size and every before in 0..at { goal.prefers(scores[at], scores[before]) }
-}
-
-// Whether best came as an improvement, with just this many scores after it.
-spec fn has_been_best_for<Score: Ordered>(
-  goal: Goal,
-  scores: [Score],
-  best: Score,
-  later: Int,
-) -> Bool {
-  opaque
-
-  at = scores.size - 1 - later
-  is_improvement(goal, scores, at) and scores[at] == best
-}
-
-// Whether one of the last few scores is an improvement.
-pub spec fn has_improved_lately<Score: Ordered>(goal: Goal, scores: [Score], few: Int) -> Bool {
-  opaque
-
-  any at in scores.size - few..scores.size { is_improvement(goal, scores, at) }
-}
-
-// The same, where an improvement also has to beat each earlier result that counts.
+// Whether one of the last few scores is an improvement, and beats each earlier result that counts.
 pub spec fn has_new_best_lately<Value: Owned + Equal + Copy, Score: Owned + Ordered>(
   goal: Goal,
   scores: [Score],
@@ -327,7 +319,7 @@ pub spec fn Ledger.may_ask(self, candidate: [Value]) -> Bool {
 // Whether the calls of a step that began with self have left some patience.
 pub spec fn Ledger.may_go_on(self) -> Bool {
   scores = new_scores<Value, Score>()
-  if @patience is some(patience) {
+  if @patience.limit is some(patience) {
     @spent + scores.size < patience
       or has_improved_lately(@memory.goal, @memory.history() + scores, patience)
   }
@@ -356,12 +348,7 @@ pub spec fn Ledger.accounts_for_failure_since(self, start: Ledger<Value, Score>)
 
 // Whether self has what start had, and each score that a call has given since, and no others.
 pub spec fn Ledger.keeps_scores_since(self, start: Ledger<Value, Score>) -> Bool {
-  identical(@space, start.space)
-    and @memory.goal == start.memory.goal
-    and @budget == start.budget
-    and identical(@target, start.target)
-    and @patience == start.patience
-    and @is_recording == start.is_recording
+  @has_settings_of(start)
     and start.recorded.size <= @recorded.size
     and identical(@recorded[..start.recorded.size], start.recorded)
     and (every key: List<Int> {
@@ -394,12 +381,14 @@ pub spec fn Ledger.keeps_scores_since(self, start: Ledger<Value, Score>) -> Bool
 pub proof fn waiting_tells_if_it_has_improved_lately<Value: Owned + Equal + Copy, Score: Owned + Ordered + Copy>(
   ledger: Ledger<Value, Score>,
 ) {
-  claim if ledger.patience is some(patience) and not ledger.has_stalled() {
+  claim if ledger.patience.limit is some(patience) and not ledger.patience.has_run_out() {
     ledger.spent < patience
       or has_improved_lately(ledger.memory.goal, ledger.memory.history(), patience)
   }
 
-  claim if ledger.patience is some(patience) and patience >= 1 and ledger.has_stalled() {
+  claim if ledger.patience.limit is some(patience)
+      and patience >= 1
+      and ledger.patience.has_run_out() {
     ledger.memory.history().size > patience
       and not has_improved_lately(ledger.memory.goal, ledger.memory.history(), patience)
   }
