@@ -8,9 +8,9 @@ import ./src/entries
 import ./src/findings { are_sound }
 import ./src/goal { Goal }
 import ./src/ledger {
-  Ledger, a_full_ledger_has_each_candidate, has_new_best_lately,
-  waiting_tells_if_it_has_improved_lately,
+  Ledger, a_full_ledger_has_each_candidate, waiting_tells_if_it_has_improved_lately,
 }
+import ./src/patience { has_new_best_lately }
 import ./src/scoring { evaluate, has_scoring_failed, new_scores }
 import ./src/search
 import ./src/space { Space }

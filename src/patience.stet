@@ -1,4 +1,5 @@
 // Counts how long a search has gone without a better score.
+import ./entries { Entry }
 import ./goal { Goal }
 
 pub type Patience {
@@ -66,6 +67,23 @@ pub spec fn has_improved_lately<Score: Ordered>(goal: Goal, scores: [Score], few
   opaque
 
   any at in scores.size - few..scores.size { is_improvement(goal, scores, at) }
+}
+
+// Whether one of the last few scores is an improvement, and beats each earlier result that counts.
+pub spec fn has_new_best_lately<Value: Owned + Equal + Copy, Score: Owned + Ordered>(
+  goal: Goal,
+  scores: [Score],
+  few: Int,
+  allowed: [List<Value>],
+  earlier: [Entry<Value, Score>],
+) -> Bool {
+  opaque
+
+  any at in scores.size - few..scores.size {
+    is_improvement(goal, scores, at) and every index, entry in earlier {
+      if entries.counts(allowed, earlier, index) { goal.prefers(scores[at], entry.score) }
+    }
+  }
 }
 
 // Whether there's a score at this index, and it's better than all those before it.

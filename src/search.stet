@@ -5,7 +5,7 @@
 // The pyramid grows for as long as the search runs, so nobody has to choose a population's size.
 import random { Rng }
 import ./findings { Findings }
-import ./ledger { Ledger, ranks_are_evaluations }
+import ./ledger { Ledger, each_rank_takes_a_score }
 import ./level { Level }
 import ./memory { Scored }
 import ./moves
@@ -249,7 +249,7 @@ fn next_unmet<Value: Owned + Equal + Copy, Score: Owned + Ordered + Copy>(
     rank += 1
   }
 
-  proof if ledger.has_scored_first(rank) { ranks_are_evaluations(ledger, rank) }
+  proof if ledger.has_scored_first(rank) { each_rank_takes_a_score(ledger, rank) }
 
   none
 }
