@@ -107,10 +107,7 @@ pub fn Ledger.score_of<Value, Score, E>(
 ) -> Score? fails E | ScoreIsNan {
   proved require rows.fits(row, @space.sizes)
   claim before evaluate<Value, Score>(candidate) { (old self).may_ask(candidate) } except [score]
-  claim before evaluate<Value, Score>(_) { (old self).may_go_on() } except [score]
-  claim if succeeds { @accounts_for_calls_since(old self) } except [score]
-  claim if fails { @accounts_for_failure_since(old self) } except [score]
-  claim @steps_left() <= (old self).steps_left()
+  claim @accounts_for_step(old self, fails) except [score]
   claim if succeeds { result == @recall(row) }
   claim if succeeds and not (old self).is_closed() { result is not none }
   claim if succeeds and not (old self).is_closed() and not (old self).is_met(row) {

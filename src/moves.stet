@@ -1,4 +1,6 @@
 // The ways in which a search changes a row. None of them leaves it with a worse score.
+//
+// Each is a step of the search, and makes the two claims that ledger/steps.stet explains.
 import random { Rng }
 import ./ledger { Ledger }
 import ./level { Level }
@@ -16,10 +18,7 @@ pub fn climb<Value: Owned + Equal + Copy, Score: Owned + Ordered + Copy, E>(
 ) fails E | ScoreIsNan {
   proved require ledger.vouches_for(current)
   claim before evaluate<Value, Score>(candidate) { (old ledger).may_ask(candidate) } except [score]
-  claim before evaluate<Value, Score>(_) { (old ledger).may_go_on() } except [score]
-  claim if succeeds { ledger.accounts_for_calls_since(old ledger) } except [score]
-  claim if fails { ledger.accounts_for_failure_since(old ledger) } except [score]
-  claim ledger.steps_left() <= (old ledger).steps_left()
+  claim ledger.accounts_for_step(old ledger, fails) except [score]
   claim if succeeds { ledger.vouches_for(current) }
   claim not ledger.prefers(old current.score, current.score)
 
@@ -48,10 +47,7 @@ pub fn mix<Value: Owned + Equal + Copy, Score: Owned + Ordered + Copy, E>(
   proved require ledger.vouches_for(current)
   proved require level.fits(ledger.space.sizes)
   claim before evaluate<Value, Score>(candidate) { (old ledger).may_ask(candidate) } except [score]
-  claim before evaluate<Value, Score>(_) { (old ledger).may_go_on() } except [score]
-  claim if succeeds { ledger.accounts_for_calls_since(old ledger) } except [score]
-  claim if fails { ledger.accounts_for_failure_since(old ledger) } except [score]
-  claim ledger.steps_left() <= (old ledger).steps_left()
+  claim ledger.accounts_for_step(old ledger, fails) except [score]
   claim if succeeds { ledger.vouches_for(current) }
   claim not ledger.prefers(old current.score, current.score)
   claim if succeeds { result == ledger.prefers(current.score, old current.score) }
@@ -81,7 +77,6 @@ pub fn mix<Value: Owned + Equal + Copy, Score: Owned + Ordered + Copy, E>(
   for done, group in level.groups {
     invariant Level.donor.calls.size == done
     invariant not ledger.prefers(before, current.score)
-    invariant ledger.steps_left() <= (old ledger).steps_left()
     invariant ledger.accounts_for_calls_since(old ledger) and ledger.vouches_for(current)
 
     if ledger.is_closed() { break }
@@ -101,10 +96,7 @@ fn copy_group<Value: Owned + Equal + Copy, Score: Owned + Ordered + Copy, E>(
 ) fails E | ScoreIsNan {
   proved require ledger.vouches_for(current) and rows.fits(donor, ledger.space.sizes)
   claim before evaluate<Value, Score>(candidate) { (old ledger).may_ask(candidate) } except [score]
-  claim before evaluate<Value, Score>(_) { (old ledger).may_go_on() } except [score]
-  claim if succeeds { ledger.accounts_for_calls_since(old ledger) } except [score]
-  claim if fails { ledger.accounts_for_failure_since(old ledger) } except [score]
-  claim ledger.steps_left() <= (old ledger).steps_left()
+  claim ledger.accounts_for_step(old ledger, fails) except [score]
   claim if succeeds { ledger.vouches_for(current) }
   claim not ledger.prefers(old current.score, current.score)
 
@@ -136,10 +128,7 @@ fn keep_unless_worse<Value: Owned + Equal + Copy, Score: Owned + Ordered + Copy,
 ) fails E | ScoreIsNan {
   proved require ledger.vouches_for(current) and rows.fits(trial, ledger.space.sizes)
   claim before evaluate<Value, Score>(candidate) { (old ledger).may_ask(candidate) } except [score]
-  claim before evaluate<Value, Score>(_) { (old ledger).may_go_on() } except [score]
-  claim if succeeds { ledger.accounts_for_calls_since(old ledger) } except [score]
-  claim if fails { ledger.accounts_for_failure_since(old ledger) } except [score]
-  claim ledger.steps_left() <= (old ledger).steps_left()
+  claim ledger.accounts_for_step(old ledger, fails) except [score]
   claim if succeeds { ledger.vouches_for(current) }
   claim not ledger.prefers(old current.score, current.score)
   claim current.row == old current.row or current.row == old trial

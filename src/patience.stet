@@ -45,7 +45,7 @@ fn Patience.start_again(edit self) {
 // 2. has_improved_lately says the same with no count, by looking at the last few of those scores.
 //    The lemma waiting_tells_if_it_has_improved_lately leads to it.
 // 3. Ledger.may_go_on asks that partway through a step of the search, of the scores that the step
-//    began with and those of its calls so far. Each step claims it before each call.
+//    began with and those of its calls so far. It's a part of may_ask, which each step claims.
 // 4. has_new_best_lately says it in a caller's terms, of the calls and the earlier results as they
 //    were given. The lemma history_stands_for_earlier_results leads to it.
 

@@ -3,6 +3,8 @@
 // Each round climbs from a random row, and then mixes it with each level of the pyramid in turn.
 // Whenever a level improves the row, it joins the level above, so higher levels hold better rows.
 // The pyramid grows for as long as the search runs, so nobody has to choose a population's size.
+//
+// Each step that scores anything makes the two claims that ledger/steps.stet explains.
 import random { Rng }
 import ./findings { Findings }
 import ./ledger { Ledger, each_rank_takes_a_score }
@@ -26,9 +28,7 @@ pub fn run<Value: Owned + Equal + Copy, Score: Owned + Ordered + Copy, E>(
   }
 
   claim before evaluate<Value, Score>(candidate) { (old ledger).may_ask(candidate) } except [score]
-  claim before evaluate<Value, Score>(_) { (old ledger).may_go_on() } except [score]
-  claim if succeeds { ledger.accounts_for_calls_since(old ledger) } except [score]
-  claim if fails { ledger.accounts_for_failure_since(old ledger) } except [score]
+  claim ledger.accounts_for_step(old ledger, fails) except [score]
   claim if succeeds {
     ledger.is_closed() or ledger.has_scored_first(rows.product_of(ledger.space.sizes))
   }
@@ -43,6 +43,8 @@ pub fn run<Value: Owned + Equal + Copy, Score: Owned + Ordered + Copy, E>(
 
     spec steps_left = ledger.steps_left()
     start = begin_round(edit ledger, edit rank, edit rng, score) else break
+
+    // The next step's account is joined to this one.
     prove ledger.accounts_for_calls_since(old ledger)
 
     // By now the round has met something new, and what follows can only add to that.
@@ -67,9 +69,7 @@ fn begin_round<Value: Owned + Equal + Copy, Score: Owned + Ordered + Copy, E>(
   proved require not ledger.is_closed() and ledger.has_scored_first(rank)
   claim terminates
   claim before evaluate<Value, Score>(candidate) { (old ledger).may_ask(candidate) } except [score]
-  claim before evaluate<Value, Score>(_) { (old ledger).may_go_on() } except [score]
-  claim if succeeds { ledger.accounts_for_calls_since(old ledger) } except [score]
-  claim if fails { ledger.accounts_for_failure_since(old ledger) } except [score]
+  claim ledger.accounts_for_step(old ledger, fails) except [score]
   claim if succeeds and result is some(start) {
     ledger.vouches_for(start)
       and ledger.has_scored_first(rank)
@@ -80,6 +80,8 @@ fn begin_round<Value: Owned + Equal + Copy, Score: Owned + Ordered + Copy, E>(
     ledger.is_closed() or ledger.has_scored_first(rows.product_of(ledger.space.sizes))
   }
 
+  // This is drawn even if nothing is left to score. A caller can see how many numbers a search
+  // takes from its rng, so drawing later would change what a seed gives them next.
   row = rows.draw(ledger.space.sizes, edit rng)
 
   // If earlier results cover the rest, there's no need to come to each of them.
@@ -92,6 +94,7 @@ fn begin_round<Value: Owned + Equal + Copy, Score: Owned + Ordered + Copy, E>(
     _ = ledger.score_of(unmet, score)
   }
 
+  // The next step's account is joined to this one.
   prove ledger.accounts_for_calls_since(old ledger)
   found = try ledger.score_of(row, score)
   Scored { row, score: found }
@@ -120,9 +123,7 @@ fn Pyramid.begin_with<Value: Owned + Equal + Copy, Score: Owned + Ordered + Copy
   proved require every start in starts { rows.fits(start, ledger.space.sizes) }
   claim terminates
   claim before evaluate<Value, Score>(candidate) { (old ledger).may_ask(candidate) } except [score]
-  claim before evaluate<Value, Score>(_) { (old ledger).may_go_on() } except [score]
-  claim if succeeds { ledger.accounts_for_calls_since(old ledger) } except [score]
-  claim if fails { ledger.accounts_for_failure_since(old ledger) } except [score]
+  claim ledger.accounts_for_step(old ledger, fails) except [score]
   claim if succeeds { @fits(ledger.space.sizes) }
 
   for row in starts {
@@ -136,7 +137,12 @@ fn Pyramid.begin_with<Value: Owned + Equal + Copy, Score: Owned + Ordered + Copy
     invariant ledger.accounts_for_calls_since(old ledger) and @fits(ledger.space.sizes)
 
     if ledger.has_scored_all() { return }
+
+    // Asking again is free, since the score is remembered. It saves keeping a list of the scores,
+    // and gives none for a start that couldn't be afforded.
     found = ledger.score_of(row, score) else return
+
+    // The next step's account is joined to this one.
     prove ledger.accounts_for_calls_since(old ledger)
     _ = @improve(Scored { row, score: found }, edit ledger, edit rng, score) else return
   }
@@ -154,11 +160,8 @@ fn Pyramid.improve<Value: Owned + Equal + Copy, Score: Owned + Ordered + Copy, E
   proved require ledger.vouches_for(start) and @fits(ledger.space.sizes)
   claim terminates
   claim before evaluate<Value, Score>(candidate) { (old ledger).may_ask(candidate) } except [score]
-  claim before evaluate<Value, Score>(_) { (old ledger).may_go_on() } except [score]
-  claim if succeeds { ledger.accounts_for_calls_since(old ledger) } except [score]
-  claim if fails { ledger.accounts_for_failure_since(old ledger) } except [score]
+  claim ledger.accounts_for_step(old ledger, fails) except [score]
   claim if succeeds { @fits(ledger.space.sizes) }
-  claim ledger.steps_left() <= (old ledger).steps_left()
   claim if succeeds and result is none { ledger.is_closed() }
 
   var current = start
@@ -178,11 +181,8 @@ fn Pyramid.ascend<Value: Owned + Equal + Copy, Score: Owned + Ordered + Copy, E>
   proved require ledger.vouches_for(start) and @fits(ledger.space.sizes)
   claim terminates
   claim before evaluate<Value, Score>(candidate) { (old ledger).may_ask(candidate) } except [score]
-  claim before evaluate<Value, Score>(_) { (old ledger).may_go_on() } except [score]
-  claim if succeeds { ledger.accounts_for_calls_since(old ledger) } except [score]
-  claim if fails { ledger.accounts_for_failure_since(old ledger) } except [score]
+  claim ledger.accounts_for_step(old ledger, fails) except [score]
   claim if succeeds { @fits(ledger.space.sizes) }
-  claim ledger.steps_left() <= (old ledger).steps_left()
 
   // A row is offered to a higher level when the one below has improved it, and at no other time.
   claim before Pyramid.admit(_, height, _, _, _) {
@@ -206,7 +206,6 @@ fn Pyramid.ascend<Value: Owned + Equal + Copy, Score: Owned + Ordered + Copy, E>
       or (height == top and @levels[top].members == [current.row])
     invariant ledger.accounts_for_calls_since(old ledger) and ledger.vouches_for(current)
     invariant @fits(ledger.space.sizes)
-    invariant ledger.steps_left() <= (old ledger).steps_left()
 
     has_improved = moves.mix(edit current, @levels[height], edit ledger, edit rng, score)
     height += 1

@@ -1,4 +1,14 @@
 // What each step of a search claims about its calls of the scoring function.
+//
+// A step is any function that's given the ledger to edit and the scoring function. Each one makes
+// the same two claims, which its caller puts together to make them of itself:
+//
+//   claim before evaluate<Value, Score>(candidate) { (old ledger).may_ask(candidate) } except [score]
+//   claim ledger.accounts_for_step(old ledger, fails) except [score]
+//
+// A step's account only goes back to where that step began, and the prover is slow to join more
+// than two. So a caller states its own account so far, with accounts_for_calls_since, as each
+// loop's invariant and between two steps in a row.
 part of ledger
 
 // Whether the scoring function may be given this candidate next, in a step that began with self.
@@ -7,6 +17,7 @@ pub spec fn Ledger.may_ask(self, candidate: [Value]) -> Bool {
     and space.allows(@space.values, candidate)
     and @recall(@space.row_of(candidate)) is none
     and not @has_reached_target()
+    and @may_go_on()
     and not has_scoring_failed<Value, Score>()
     and every evaluate<Value, Score>(asked) returned found {
       @space.row_of(asked) != @space.row_of(candidate)
@@ -15,12 +26,17 @@ pub spec fn Ledger.may_ask(self, candidate: [Value]) -> Bool {
 }
 
 // Whether the calls of a step that began with self have left some patience.
-pub spec fn Ledger.may_go_on(self) -> Bool {
+spec fn Ledger.may_go_on(self) -> Bool {
   scores = new_scores<Value, Score>()
   if @patience.limit is some(patience) {
     @spent + scores.size < patience
       or has_improved_lately(@memory.goal, @memory.history() + scores, patience)
   }
+}
+
+// Whether self is what start became in a step that has now returned or failed.
+pub spec fn Ledger.accounts_for_step(self, start: Ledger<Value, Score>, has_failed: Bool) -> Bool {
+  if has_failed { @accounts_for_failure_since(start) } else { @accounts_for_calls_since(start) }
 }
 
 // Whether self is what start became by recording the calls that have been made since.
@@ -38,15 +54,16 @@ pub spec fn Ledger.accounts_for_calls_since(self, start: Ledger<Value, Score>) -
 }
 
 // The same, but one of those calls went wrong, and that one is left out.
-pub spec fn Ledger.accounts_for_failure_since(self, start: Ledger<Value, Score>) -> Bool {
+spec fn Ledger.accounts_for_failure_since(self, start: Ledger<Value, Score>) -> Bool {
   has_scoring_failed<Value, Score>()
     and @keeps_scores_since(start)
     and @spent == start.spent + evaluate.calls.size - 1
 }
 
 // Whether self has what start had, and each score that a call has given since, and no others.
-pub spec fn Ledger.keeps_scores_since(self, start: Ledger<Value, Score>) -> Bool {
+spec fn Ledger.keeps_scores_since(self, start: Ledger<Value, Score>) -> Bool {
   @has_settings_of(start)
+    and @steps_left() <= start.steps_left()
     and start.recorded.size <= @recorded.size
     and identical(@recorded[..start.recorded.size], start.recorded)
     and (every key: List<Int> {
