@@ -34,13 +34,7 @@ pub type Space<Value: Owned + Equal + Copy> {
 
 pub fn Space.new<Value: Owned + Equal + Copy>(allowed: [List<Value>]) -> Space<Value> {
   claim fails == allowed.any(listed => listed.is_empty() or listed.any(value => value != value))
-  claim if succeeds { result.values.size == allowed.size }
-  claim if succeeds {
-    every position, listed in allowed {
-      (every value in result.values[position] { listed.has(value) })
-        and every value in listed { result.values[position].has(value) }
-    }
-  }
+  claim if succeeds { result.is_made_from(allowed) }
 
   var values = List<List<Value>>()
   for position, listed in allowed {
@@ -102,6 +96,14 @@ pub fn Space.find_row(self, candidate: [Value], likely: [Int]) -> Row? {
   }
 
   row
+}
+
+// Whether each position has just the values that are listed for it.
+pub spec fn Space.is_made_from(self, allowed: [List<Value>]) -> Bool {
+  @values.size == allowed.size and every position, listed in allowed {
+    (every value in @values[position] { listed.has(value) })
+      and every value in listed { @values[position].has(value) }
+  }
 }
 
 // Whether each of a candidate's values is among those that are allowed at its position.
