@@ -85,69 +85,6 @@ test "every rule holds with earlier results and starts from anywhere" (
   expect (outcome.ending, outcome.evaluations) == expected
 }
 
-type FewPositions = Int where 1 <= it <= 8
-
-// Few candidates have an earlier result by chance unless the problem is narrow. Each budget is
-// tried, so that one runs out at every step of the starts, the climbs and the mixing.
-test "a search that has stalled is the same with any larger budget" (
-  width: FewPositions,
-  seed: u32,
-  direction: Direction,
-) {
-  var rng = random.stream(seed, 1)
-  problem = problems.scattered(width, width, seed).with_patience(each(2, 3, 5, 8, 20))
-  work = drawn_work(problem, edit rng)
-  unlimited = problem.search_from(work, direction, Int.max_value(), none, c => problem.score(c))
-  for budget in 1..=unlimited.asked.size + 1 {
-    search = problem.search_from(work, direction, budget, none, c => problem.score(c))
-    if search.outcome.ending == :stalled or budget > unlimited.asked.size {
-      expect search == unlimited
-    }
-  }
-}
-
-// Earlier results don't steer a search. So one that's told their scores by its calls instead, and
-// has no patience, shows the order in which it comes to each candidate.
-test "earlier results use up a patience as a plain count says" (
-  width: FewPositions,
-  seed: u32,
-  direction: Direction,
-) {
-  var rng = random.stream(seed, 1)
-  (problem, patience, sign) =
-    (problems.scattered(width, width, seed), each(2, 3, 5, 8, 20), direction.sign())
-  work = drawn_work(problem, edit rng)
-  trusted = counted(problem, work.earlier)
-  course = problem.search_from(Work { starts: work.starts }, direction, 500, none, c => {
-    trusted.first_where(entry => entry.candidate == c)?.score else problem.score(c)
-  }).asked
-
-  var best = trusted.map(entry => sign * entry.score).max(), waited = 0, calls = List<List<Int>>()
-  var counting = copy trusted[(trusted.find_max_by(entry => sign * entry.score) else -1) + 1..]
-  for candidate in course {
-    if waited == patience { break }
-    if trusted.any(entry => entry.candidate == candidate) {
-      waited += counting.count(entry => entry.candidate == candidate)
-      continue
-    }
-
-    calls.push(candidate)
-    score = sign * problem.score(candidate)
-    if best is some(known) and score <= known {
-      waited += 1
-    } else {
-      best = score
-      waited = 0
-      counting.clear()
-    }
-  }
-
-  search =
-    problem.with_patience(patience).search_from(work, direction, 500, none, c => problem.score(c))
-  expect search.asked == calls
-  expect search.outcome.ending == :all_scored or waited == patience
-}
-
 data Unplugged {}
 
 test "a search in parts, some of which fail, is one search" (

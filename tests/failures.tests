@@ -1,7 +1,7 @@
 // A search fails only if its arguments are bad, or its scoring function fails or gives NaN.
-import linkage { Entry, Record }
-import ./helpers/problems { float_switches, nan, never_scored, next_call }
-import ./helpers/setup { Direction, FloatSetup }
+import linkage { Entry, InvalidLimit, Record }
+import ./helpers/problems { float_switches, nan, never_scored, next_call, switches }
+import ./helpers/setup { Direction, FloatSetup, IntSetup, Way }
 
 // What the search fails with, when it's given its earlier results in a record.
 fn refusal(setup: FloatSetup, budget: Int) -> Text {
@@ -42,6 +42,17 @@ test "a start with NaN as a value is refused" {
   }
 
   expect refusal(setup, 10) == "the start at index 1 has a value that isn't allowed"
+}
+
+test "a patience below 1 is refused before anything is scored" {
+  setup = IntSetup {
+    allowed: switches(2),
+    direction: each(Direction.all),
+    patience: each(0, -1, Int.min_value()),
+  }
+
+  expect setup.search(10, never_scored, each(Way.all)) fails :patience_below_one
+  expect "{InvalidLimit.patience_below_one}" == "the patience has to be at least 1"
 }
 
 test "a patience below 1 is refused, even if the earlier results leave nothing to score" {

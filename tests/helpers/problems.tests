@@ -1,4 +1,5 @@
 // The allowed values and the scoring functions that several files of tests use.
+import linkage { Entry }
 
 pub const nan = 0.0 / 0.0
 
@@ -15,6 +16,8 @@ pub fn float_switches(width: Size) -> List<List<F64>> { List.filled(width, [0.0,
 pub fn traps(candidate: [Int]) -> Int {
   candidate.chunks(5).map(block => if block.sum() == 5 { 5 } else { 4 - block.sum() }).sum()
 }
+
+pub fn entry(candidate: [Int], score: Int) -> Entry<Int, Int> { Entry { candidate, score } }
 
 // Adds one to calls, and returns the number of this call, from 1.
 pub fn next_call(edit calls: Int) -> Int {

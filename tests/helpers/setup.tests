@@ -24,11 +24,16 @@ pub data Setup<Value: Owned + Equal + Copy, Score: Owned + Ordered + Copy + Mirr
 pub type IntSetup = Setup<Int, Int>
 pub type FloatSetup = Setup<F64, F64>
 
-// asked has the candidates that were scored, in order, and rng is as the search left it.
+pub fn Setup.with_patience(self, patience: Int?) -> Setup<Value, Score> {
+  Setup { ..self, patience }
+}
+
+// asked has the candidates that were scored, in order, and next_random is the number that the
+// caller's rng gives once the search is over.
 pub data Search<Value: Owned, Score: Owned> {
   outcome: Outcome<Value, Score>,
   asked: List<List<Value>>,
-  rng: Rng,
+  next_random: u64,
 }
 
 // Searches in the simplest way that takes all of the setup, unless it's told which way.
@@ -71,7 +76,11 @@ fn Setup.run<Value, Score, E>(
   }
 
   @turn_record(edit record)
-  Search { outcome: Outcome { ..outcome, score: @turned(outcome.score) }, asked, rng }
+  Search {
+    outcome: Outcome { ..outcome, score: @turned(outcome.score) },
+    asked,
+    next_random: rng.next(),
+  }
 }
 
 fn Setup.call<Value, Score, E>(
