@@ -1,5 +1,5 @@
 // The rules for records, earlier results and starts, on generated problems that use all three.
-import linkage { Ending, Entry, Outcome, Record }
+import linkage { Ending, Entry, Record }
 import random { Rng }
 import ./problems { Direction, Problem, Work }
 
@@ -83,52 +83,6 @@ test "every rule holds with earlier results and starts from anywhere" (
   }
 
   expect (outcome.ending, outcome.evaluations) == expected
-}
-
-data Unplugged {}
-
-test "a search in parts, some of which fail, is one search" (
-  width: Width,
-  seed: u32,
-  direction: Direction,
-) {
-  var rng = random.stream(seed, 1)
-  patience = each(none, some(1 + Int(seed) % 30), some(1 + Int(seed) % 400))
-  problem = problems.scattered(width, width, seed).with_patience(patience)
-  work = drawn_work(problem, edit rng)
-  target = drawn_target(width, edit rng)
-  var record = Record { entries: work.earlier }, answered = List<List<Int>>()
-  for _ in 0..rng.below(6) {
-    budget = 1 + rng.below(1 + rng.below(300))
-    failing_at = answered.size + rng.below(2 * budget)
-    _ = problem.search_recorded(edit record, work.starts, direction, budget, target, candidate => {
-      if answered.size == failing_at { fail Unplugged {} }
-      answered.push(candidate)
-      problem.score(candidate)
-    }) catch Unplugged(_) {
-      continue
-    }
-  }
-
-  budget = 1 + rng.below(300)
-  last = problem.search_recorded(
-    edit record,
-    work.starts,
-    direction,
-    budget,
-    target,
-    c => problem.score(c),
-  )
-  whole =
-    problem.search_from(work, direction, answered.size + budget, target, c => problem.score(c))
-  expect answered + last.asked == whole.asked
-  expect record.entries
-    == work.earlier + whole.asked.map(c => Entry { candidate: c, score: problem.score(c) })
-  expect (last.outcome.best, last.outcome.score, last.outcome.ending)
-    == (whole.outcome.best, whole.outcome.score, whole.outcome.ending)
-  if not last.asked.is_empty() {
-    expect last.outcome == Outcome { ..whole.outcome, evaluations: last.asked.size }
-  }
 }
 
 test "with nothing to carry on from, it's a plain search" (

@@ -3,6 +3,9 @@ import linkage { Entry }
 
 pub const nan = 0.0 / 0.0
 
+// What a scoring function fails with.
+pub data Overheated {}
+
 // Each position allows the values from 0 up to count.
 pub fn digits(width: Size, count: Size) -> List<List<Int>> {
   List.filled(width, List.filled_by(count, value => value))
