@@ -1,7 +1,7 @@
 // A search fails only if its arguments are bad, or its scoring function fails or gives NaN.
-import linkage { Entry, InvalidLimit, Record }
-import ./helpers/problems { float_switches, nan, never_scored, next_call, switches }
-import ./helpers/setup { Direction, FloatSetup, IntSetup, Way }
+import linkage { Entry, InvalidEntry, InvalidLimit, Record }
+import ./helpers/problems { entry, float_switches, nan, never_scored, next_call, switches }
+import ./helpers/setup { Direction, FloatSetup, IntSetup, Setup, Way }
 
 // What the search fails with, when it's given its earlier results in a record.
 fn refusal(setup: FloatSetup, budget: Int) -> Text {
@@ -34,6 +34,43 @@ test "of several bad arguments, the first is named" {
   expect refusal(setup, 1) == "a value at position 1 is NaN"
 }
 
+test "a bad earlier result is refused by its index, before anything is scored" {
+  (candidate, score, expected) = each(
+    ([0].list(), 1.0, InvalidEntry.earlier_has_wrong_length(1)),
+    ([0, 0, 0].list(), 1.0, InvalidEntry.earlier_has_wrong_length(1)),
+    ([0, 0].list(), nan, InvalidEntry.earlier_score_is_nan(1)),
+    ([0, 1].list(), nan, InvalidEntry.earlier_score_is_nan(1)),
+    ([1, 1].list(), nan, InvalidEntry.earlier_score_is_nan(1)),
+  )
+
+  setup = Setup<Int, F64> {
+    allowed: [[0], [0, 1]],
+    direction: each(Direction.all),
+    earlier: [Entry { candidate: [0, 1], score: 1.0 }, Entry { candidate, score }],
+  }
+
+  expect setup.search(10, never_scored) fails InvalidEntry(problem) and problem == expected
+  expect "{expected}".starts_with("the earlier result at index 1 has")
+}
+
+test "a bad start is refused by its index, before anything is scored" {
+  (start, expected) = each(
+    ([1, 1].list(), InvalidEntry.start_is_not_allowed(1)),
+    ([0, 2].list(), InvalidEntry.start_is_not_allowed(1)),
+    ([0].list(), InvalidEntry.start_has_wrong_length(1)),
+    ([0, 0, 0].list(), InvalidEntry.start_has_wrong_length(1)),
+  )
+
+  setup = IntSetup {
+    allowed: [[0], [0, 1]],
+    direction: each(Direction.all),
+    starts: [[0, 1], start],
+  }
+
+  expect setup.search(1, never_scored) fails InvalidEntry(problem) and problem == expected
+  expect "{expected}".starts_with("the start at index 1 has")
+}
+
 test "a start with NaN as a value is refused" {
   setup = FloatSetup {
     allowed: float_switches(1),
@@ -42,6 +79,11 @@ test "a start with NaN as a value is refused" {
   }
 
   expect refusal(setup, 10) == "the start at index 1 has a value that isn't allowed"
+}
+
+test "the budget must be at least 1, even if the earlier results leave nothing to do" {
+  setup = IntSetup { allowed: [[0]], earlier: [entry([0], 1)] }
+  expect setup.search(0, never_scored) fails :budget_below_one
 }
 
 test "a patience below 1 is refused before anything is scored" {
