@@ -1,6 +1,8 @@
 // A search fails only if its arguments are bad, or its scoring function fails or gives NaN.
-import linkage { Entry, InvalidEntry, InvalidLimit, Record }
-import ./helpers/problems { entry, float_switches, nan, never_scored, next_call, switches }
+import linkage { Entry, InvalidEntry, InvalidLimit, Record, ScoreIsNan }
+import ./helpers/problems {
+  Overheated, entry, float_switches, nan, never_scored, next_call, switches,
+}
 import ./helpers/setup { Direction, FloatSetup, IntSetup, Setup, Way }
 
 // What the search fails with, when it's given its earlier results in a record.
@@ -8,6 +10,15 @@ fn refusal(setup: FloatSetup, budget: Int) -> Text {
   var record = Record { entries: setup.earlier }
   _ = setup.carry_on(edit record, budget, never_scored) catch problem { return "{problem}" }
   panic("the search should be refused")
+}
+
+test "bad input is refused before anything is scored" {
+  setup = Setup<Int, F64> { allowed: switches(2) }
+  expect setup.search(each(0, -1), never_scored) fails :budget_below_one
+  expect Setup { ..setup, target: nan }.search(9, never_scored) fails :target_is_nan
+  expect Setup { ..setup, allowed: [[0, 1], [0, 1], []] }.search(9, never_scored) fails :no_values(
+    2
+  )
 }
 
 test "of several bad arguments, the first is named" {
@@ -110,6 +121,23 @@ test "a patience below 1 is refused, even if the earlier results leave nothing t
   outcome = setup.search(1, never_scored, :recorded).outcome
   expect outcome.evaluations == 0 and outcome.ending == :all_scored
   expect outcome.best == [1.0] and outcome.score == 2.0
+}
+
+test "a score that fails or is NaN ends the search at once" {
+  setup = Setup<Int, F64> { allowed: switches(9) }
+  var calls = 0
+  expect setup.search(99, _ => {
+    if next_call(edit calls) == 5 { fail Overheated {} }
+    0.0
+  }) fails Overheated {}
+
+  expect calls == 5
+  calls = 0
+  expect setup.search(99, _ => [0.0, 0.0, nan][next_call(edit calls) - 1]) fails ScoreIsNan {
+    evaluation: 3,
+  }
+
+  expect calls == 3
 }
 
 test "a score of NaN is numbered among the calls, which leave out earlier results" {

@@ -1,6 +1,7 @@
 // What the search finds, on problems whose answers are known.
 import linkage
 import random
+import ./helpers/problems { digits, switches }
 
 // Deals the positions out into blocks at random, so that their order tells the search nothing.
 fn hidden_blocks(count: Size, size: Size, edit rng: random.Rng) -> List<List<Int>> {
@@ -9,18 +10,19 @@ fn hidden_blocks(count: Size, size: Size, edit rng: random.Rng) -> List<List<Int
   positions.chunks(size).map(block => block.sorted()).sorted()
 }
 
-fn digits(width: Size, values: Size) -> List<List<Int>> {
-  List.filled(width, List.filled_by(values, value => value))
-}
-
 // A block is worth most when all of its values are at their highest, and otherwise each step toward
 // that makes it worse.
-fn traps(candidate: [Int], blocks: [List<Int>], highest: Int) -> Int {
+fn hidden_traps(candidate: [Int], blocks: [List<Int>], highest: Int) -> Int {
   blocks.sum(block => {
     top = highest * block.size
     total = block.sum(position => candidate[position])
     if total == top { top } else { top - 1 - total }
   })
+}
+
+// A block is worth nothing until all of its switches are on.
+fn complete_blocks(candidate: [Int], blocks: [List<Int>]) -> Int {
+  blocks.count(block => block.all(position => candidate[position] == 1))
 }
 
 // Climbing alone would need some 16^8 climbs for the first of these.
@@ -33,7 +35,7 @@ test "it solves traps that changing one position at a time can't" {
     digits(count * size, values),
     10_000,
     edit rng,
-    c => traps(c, blocks, values - 1),
+    c => hidden_traps(c, blocks, values - 1),
     top,
   )
   expect outcome.ending == :target_reached and outcome.best == List.filled(count * size, values - 1)
@@ -42,27 +44,21 @@ test "it solves traps that changing one position at a time can't" {
 test "it solves traps of eight positions, where copying any less than a block does harm" {
   var rng = random.new(each(0..4))
   blocks = hidden_blocks(5, 8, edit rng)
-  outcome = linkage.maximize(digits(40, 2), 30_000, edit rng, c => traps(c, blocks, 1), 40)
+  outcome = linkage.maximize(switches(40), 30_000, edit rng, c => hidden_traps(c, blocks, 1), 40)
   expect outcome.ending == :target_reached
 }
 
 test "it minimizes just as well" {
   var rng = random.new(each(0..4))
   blocks = hidden_blocks(8, 5, edit rng)
-  outcome = linkage.minimize(digits(40, 2), 10_000, edit rng, c => -traps(c, blocks, 1), -40)
+  outcome = linkage.minimize(switches(40), 10_000, edit rng, c => -hidden_traps(c, blocks, 1), -40)
   expect outcome.ending == :target_reached and outcome.best == List.filled(40, 1)
 }
 
 test "it crosses plateaus, where a block is worth nothing until it's complete" {
   var rng = random.new(each(0..4))
   blocks = hidden_blocks(8, 5, edit rng)
-  outcome = linkage.maximize(
-    digits(40, 2),
-    10_000,
-    edit rng,
-    c => blocks.count(block => block.all(at => c[at] == 1)),
-    8,
-  )
+  outcome = linkage.maximize(switches(40), 10_000, edit rng, c => complete_blocks(c, blocks), 8)
   expect outcome.ending == :target_reached
 }
 
@@ -74,7 +70,7 @@ test "it reports the hidden blocks, and confirms no group of positions that don'
     digits((count + 1) * size, values),
     10_000,
     edit rng,
-    c => traps(c, blocks, values - 1),
+    c => hidden_traps(c, blocks, values - 1),
   )
   expect outcome.confirmed_groups == blocks
   expect blocks.all(block => outcome.groups.has(block))
@@ -89,7 +85,7 @@ test "positions that each count on their own form no groups" {
 test "it reports the blocks of a problem that has only four peaks" {
   var rng = random.new(each(0..4))
   blocks = hidden_blocks(2, 5, edit rng)
-  outcome = linkage.maximize(digits(10, 2), 1024, edit rng, c => traps(c, blocks, 1))
+  outcome = linkage.maximize(switches(10), 1024, edit rng, c => hidden_traps(c, blocks, 1))
   expect outcome.groups == blocks
 }
 
@@ -97,12 +93,7 @@ test "it reports the blocks of a problem that has only four peaks" {
 test "blocks that only mixing shows are in the tree and the groups, but aren't confirmed" {
   var rng = random.new(each(0..3))
   blocks = hidden_blocks(10, 4, edit rng)
-  outcome = linkage.maximize(
-    digits(40, 2),
-    50_000,
-    edit rng,
-    c => blocks.count(block => block.all(at => c[at] == 1)),
-  )
+  outcome = linkage.maximize(switches(40), 50_000, edit rng, c => complete_blocks(c, blocks))
   expect blocks.all(block => outcome.tree.any(cluster => cluster.positions == block))
   expect blocks.any(block => outcome.groups.has(block))
   expect outcome.confirmed_groups.is_empty()
@@ -112,12 +103,7 @@ test "blocks that only mixing shows are in the tree and the groups, but aren't c
 test "scoring every candidate reports the blocks, and confirms no group that reaches across them" {
   var rng = random.new(each(0..3))
   blocks = hidden_blocks(5, 3, edit rng)
-  outcome = linkage.maximize(
-    digits(15, 2),
-    1 << 15,
-    edit rng,
-    c => blocks.count(block => block.all(at => c[at] == 1)),
-  )
+  outcome = linkage.maximize(switches(15), 1 << 15, edit rng, c => complete_blocks(c, blocks))
 
   expect outcome.groups == blocks and outcome.confirmed_groups == blocks
 }
@@ -131,10 +117,10 @@ test "the tree keeps the blocks as the budget comes to cover every candidate" {
   width = count * size + idle
   blocks = hidden_blocks(width / size, size, edit rng)[..count].list()
   outcome = linkage.maximize(
-    digits(width, 2),
+    switches(width),
     (1 << width) * percent / 100,
     edit rng,
-    c => blocks.count(block => block.all(at => c[at] == 1)),
+    c => complete_blocks(c, blocks),
   )
 
   expect blocks.all(block => outcome.tree.any(cluster => cluster.positions == block))

@@ -1,7 +1,14 @@
-// The rules in NOTES.md, as a caller sees them.
-import linkage { Cluster, Ending, ScoreIsNan }
+// Checks whole searches on generated problems, by each call that can make them. checked_search has
+// the rules in NOTES.md on the budget, repeats, allowed values, the best, the groups and the
+// record, and the endings of a search with no patience. The other rules have files of their own,
+// apart from copying a group, which a caller can't see and src/moves.tests tries.
+import linkage { Cluster, Ending, Outcome, Record }
 import random
-import ./problems { Direction, Problem, Search }
+import ./helpers/generated {
+  drawn_target, entries_that_count, rugged, scattered, with_earlier_and_starts,
+}
+import ./helpers/problems { entry, switches }
+import ./helpers/setup { Direction, IntSetup, Search }
 
 type Digit = Int where 0 <= it <= 3
 type Budget = Int where 1 <= it <= 400
@@ -19,7 +26,7 @@ test "every rule holds on any small problem" (
   direction: Direction,
 ) {
   allowed = positions.map(position => [Int(position.first)] + position.others.map(Int))
-  _ = checked_search(Problem { allowed, seed }, direction, budget, target)
+  _ = checked_search(IntSetup { allowed, seed, direction, target }, budget)
 }
 
 // These have the budget to climb a few times and mix, and the widest need more than a word for a
@@ -29,14 +36,39 @@ test "every rule holds on a wide problem, and a target only cuts its search shor
   seed: u32,
   direction: Direction,
 ) {
-  var rng = random.new(seed)
-  problem = problems.scattered(width, width, seed)
+  var rng = random.new(seed), setup = scattered(width, width, seed, direction)
   budget = width * (5 + rng.below(15))
-  whole = checked_search(problem, direction, budget, none)
+  whole = checked_search(setup, budget)
 
   // A generated Int would seldom be near the scores that occur.
-  target = problem.score(whole.asked[rng.below(whole.asked.size)]) + rng.below(3) - 1
-  expect whole.asked.starts_with(checked_search(problem, direction, budget, target).asked)
+  setup.target = rugged(whole.asked[rng.below(whole.asked.size)], seed) + rng.below(3) - 1
+  expect whole.asked.starts_with(checked_search(setup, budget).asked)
+}
+
+// Most of the narrow problems run out of candidates, and the widest mix for a while.
+type Narrow = Int where 0 <= it <= 24
+
+test "every rule holds with earlier results and starts from anywhere" (
+  width: Narrow,
+  seed: u32,
+  direction: Direction,
+) {
+  var rng = random.stream(seed, 1)
+  var setup = scattered(width, rng.below(width + 1), seed, direction)
+  setup = with_earlier_and_starts(setup, edit rng)
+  budget = 1 + rng.below(1 + rng.below(400))
+  setup.target = drawn_target(width, edit rng)
+  _ = checked_search(setup, budget)
+}
+
+test "with nothing to carry on from, it's a plain search" (
+  width: Narrow,
+  seed: u32,
+  direction: Direction,
+) {
+  setup = scattered(width, width, seed, direction)
+  expect setup.search(500, c => rugged(c, seed), :from)
+    == setup.search(500, c => rugged(c, seed), :plain)
 }
 
 test "it's :all_scored just when the budget covers every candidate, and then none is better" (
@@ -44,15 +76,14 @@ test "it's :all_scored just when the budget covers every candidate, and then non
   seed: u32,
   direction: Direction,
 ) {
-  problem = problems.scattered(width, 6, seed)
-  candidates = every_candidate(problem.allowed)
+  setup = scattered(width, 6, seed, direction)
+  candidates = every_candidate(setup.allowed)
   budget = each(max(candidates.size - 1, 1), candidates.size, Int.max_value())
-  search = checked_search(problem, direction, budget, none)
+  search = checked_search(setup, budget)
   expect (search.outcome.ending == :all_scored) == (budget >= candidates.size)
   if search.outcome.ending == :all_scored {
-    scores = candidates.map(candidate => problem.score(candidate))
     expect search.asked.sorted() == candidates.sorted()
-    expect search.outcome.score == if direction == :maximize { scores.max() } else { scores.min() }
+    expect search.outcome.score == candidates.map(c => rugged(c, seed)).max()
   }
 }
 
@@ -65,32 +96,45 @@ fn every_candidate(allowed: [List<Int>]) -> List<List<Int>> {
   prefixes
 }
 
-// Runs a search, and expects it to keep every rule.
-fn checked_search(problem: Problem, direction: Direction, budget: Int, target: Int?) -> Search {
-  search = problem.search(direction, budget, target, candidate => problem.score(candidate))
-  (allowed, asked, outcome) = (problem.allowed, search.asked, search.outcome)
-  expect outcome.evaluations == asked.size and asked.size <= budget
-  expect Set.of(asked).size == asked.size
-  for candidate in asked {
-    expect candidate.size == allowed.size
-    for at, value in candidate { expect allowed[at].has(value) }
+test "a flat score and a huge budget still come to an end" {
+  outcome = IntSetup { allowed: switches(10) }.search(Int.max_value(), _ => 0).outcome
+  expect outcome.ending == :all_scored and outcome.evaluations == 1024
+}
+
+// Runs a search with the rugged score, and expects it to keep the rules.
+fn checked_search(setup: IntSetup, budget: Int) -> Search<Int, Int> {
+  (allowed, seed) = (setup.allowed, setup.seed)
+  var record = Record { entries: setup.earlier }
+  search = setup.carry_on(edit record, budget, c => rugged(c, seed))
+  expect search == setup.search(budget, c => rugged(c, seed), :from)
+  if setup.earlier.is_empty() and setup.starts.is_empty() {
+    expect search == setup.search(budget, c => rugged(c, seed), :plain)
   }
 
-  sign = if direction == :maximize { 1 } else { -1 }
-  expect outcome.best == asked.max_by(candidate => sign * problem.score(candidate))
-  expect outcome.score == problem.score(outcome.best)
+  (asked, outcome) = (search.asked, search.outcome)
+  paid = asked.map(c => entry(c, rugged(c, seed)))
+  expect record.entries == setup.earlier + paid
+  expect outcome.evaluations == asked.size and asked.size <= budget
+
+  // Every call was about a new and allowed candidate, and the new starts came first.
+  trusted = entries_that_count(setup.earlier, allowed)
+  known = entries_that_count(record.entries, allowed)
+  expect known == trusted + paid and asked.all(candidate => candidate.size == allowed.size)
+  new_starts =
+    Set.of(setup.starts).keys().filter(start => trusted.all(result => result.candidate != start))
+  expect asked.starts_with(new_starts) or new_starts.starts_with(asked)
+
+  expect record.best == known.max_by(result => result.score)
+  expect record.best == entry(outcome.best, outcome.score)
 
   // This is none if there are more than an Int can count.
   var candidates: Int? = 1
   for values in allowed { candidates = candidates?.checked_mul(Set.of(values).size) }
-  hit = asked.find_where(candidate => {
-    score = problem.score(candidate)
-    target is some(goal) and if direction == :maximize { score >= goal } else { score <= goal }
-  })
-
+  unscored = candidates.map(count => count - trusted.size)
+  hit = known.find_where(result => setup.target is some(wanted) and result.score >= wanted)
   expected = match hit {
-    some(at) => (Ending.target_reached, at + 1)
-    none if candidates is some(count) and count <= budget => (Ending.all_scored, count)
+    some(at) => (Ending.target_reached, max(at + 1 - trusted.size, 0))
+    none if unscored is some(count) and count <= budget => (Ending.all_scored, count)
     none => (Ending.budget_spent, budget)
   }
 
@@ -99,7 +143,7 @@ fn checked_search(problem: Problem, direction: Direction, budget: Int, target: I
   search
 }
 
-fn expect_sound_groups(outcome: linkage.Outcome<Int, Int>, width: Size) {
+fn expect_sound_groups(outcome: Outcome<Int, Int>, width: Size) {
   grouped = outcome.groups.flatten()
   expect Set.of(grouped).size == grouped.size
   for group in outcome.groups {
@@ -125,75 +169,4 @@ fn expect_sound_groups(outcome: linkage.Outcome<Int, Int>, width: Size) {
 
   expect used.sorted() == List.filled_by(max(outcome.tree.size - 1, 0), place => place)
   expect outcome.tree.all(cluster => 0.0 <= cluster.strength <= 1.0)
-}
-
-fn bits(size: Size) -> List<List<Int>> { List.filled(size, [0, 1].list()) }
-
-test "a flat score and a huge budget still come to an end" {
-  var rng = random.new(1)
-  outcome = linkage.maximize(bits(10), Int.max_value(), edit rng, _ => 0)
-  expect outcome.ending == :all_scored and outcome.evaluations == 1024
-}
-
-test "a row with no positions has one candidate" {
-  var rng = random.new(1)
-  outcome = linkage.maximize(bits(0), 5, edit rng, _ => 3)
-  expect outcome.best.is_empty() and outcome.evaluations == 1 and outcome.ending == :all_scored
-}
-
-test "the same seed gives the same search" (seed: u8) {
-  problem = Problem { allowed: bits(12), seed }
-  var first = random.new(seed), second = random.new(seed)
-  expect linkage.maximize(bits(12), 200, edit first, c => problem.score(c))
-    == linkage.maximize(bits(12), 200, edit second, c => problem.score(c))
-}
-
-test "values can be floats, and a score can be a tuple or infinite" {
-  var rng = random.new(1)
-  rates: List<List<F64>> = [[0.0, 0.5, 2.0], [0.1, 0.01]]
-  outcome = linkage.minimize(rates, 50, edit rng, rate => (1.0 / rate[0], rate[1]))
-  expect outcome.best == [2.0, 0.01] and outcome.score == (0.5, 0.01)
-}
-
-test "bad input is refused before anything is scored" {
-  var rng = random.new(1), calls = 0
-  nan = 0.0 / 0.0
-  expect linkage.maximize(
-    bits(2),
-    each(0, -1),
-    edit rng,
-    _ => counted(edit calls),
-  ) fails :budget_below_one
-  expect linkage.maximize(bits(2), 9, edit rng, _ => counted(edit calls), nan) fails :target_is_nan
-  expect linkage.maximize(
-    bits(2) + [List<Int>()],
-    9,
-    edit rng,
-    _ => counted(edit calls),
-  ) fails :no_values(2)
-  expect calls == 0
-}
-
-fn counted(edit calls: Int) -> F64 {
-  calls += 1
-  F64(calls)
-}
-
-data Overheated {}
-
-test "a score that fails or is NaN ends the search at once" {
-  var rng = random.new(1), calls = 0
-  expect linkage.maximize(bits(9), 99, edit rng, _ => {
-    if counted(edit calls) == 5.0 { fail Overheated {} }
-    0
-  }) fails Overheated {}
-
-  expect calls == 5
-  expect linkage.maximize(
-    bits(9),
-    99,
-    edit rng,
-    _ => 0.0 / (counted(edit calls) - 8.0),
-  ) fails ScoreIsNan { evaluation: 3 }
-  expect calls == 8
 }

@@ -1,7 +1,20 @@
 // The kinds of value and score that a caller may use.
 import linkage { Entry, Record }
+import random
 import ./helpers/problems { float_switches, nan, next_call }
-import ./helpers/setup { Direction, FloatSetup }
+import ./helpers/setup { Direction, FloatSetup, IntSetup }
+
+test "values can be floats, and a score can be a tuple or infinite" {
+  var rng = random.new(1)
+  rates: List<List<F64>> = [[0.0, 0.5, 2.0], [0.1, 0.01]]
+  outcome = linkage.minimize(rates, 50, edit rng, rate => (1.0 / rate[0], rate[1]))
+  expect outcome.best == [2.0, 0.01] and outcome.score == (0.5, 0.01)
+}
+
+test "a row with no positions has one candidate" {
+  outcome = IntSetup { allowed: [] }.search(5, _ => 3).outcome
+  expect outcome.best.is_empty() and outcome.evaluations == 1 and outcome.ending == :all_scored
+}
 
 test "0.0 and -0.0 are one value, among the choices and in an earlier result" {
   var setup = FloatSetup { allowed: [[0.0, -0.0, 1.0]], direction: each(Direction.all) }
