@@ -1,14 +1,10 @@
 import random
 import ./goal { Goal }
-import ./space { Space }
-
-fn digits(goal: Goal, budget: Int) -> Ledger<Int, Int> {
-  Ledger.new(Space<Int>.new(List.filled(4, [0, 1, 2].list())), goal, budget, none)
-}
+import ./helpers { empty_ledger }
 
 test "one climb settles positions that don't depend on each other" (seed: u8) {
   (goal, top) = each((Goal.highest, 2), (Goal.lowest, 0))
-  var ledger = digits(goal, 100), rng = random.new(seed)
+  var ledger = empty_ledger([3, 3, 3, 3], goal, 100), rng = random.new(seed)
   var current = Scored { row: [1, 1, 1, 1], score: 4 }
   climb(edit current, edit ledger, edit rng, candidate => candidate.sum())
   expect current == Scored { row: List.filled(4, top), score: 4 * top }
@@ -19,16 +15,15 @@ type ValueCount = Int where 1 <= it <= 12
 
 test "a climb tries every other value at every position" (few: List<ValueCount>, seed: u8) {
   sizes = few.first_items(8).repeat(each(1, 20))
-  space = Space<Int>.new(sizes.map(size => List.filled_by(size, value => value)))
-  var ledger = Ledger<Int, Int>.new(space, :highest, 10_000, none), rng = random.new(seed)
-  var current = Scored { row: List.filled(space.free.size, 0), score: 0 }
+  var ledger = empty_ledger(sizes.map(Int), :highest, 10_000), rng = random.new(seed)
+  var current = Scored { row: List.filled(ledger.space.free.size, 0), score: 0 }
   climb(edit current, edit ledger, edit rng, candidate => candidate.sum())
-  expect space.candidate(current.row) == sizes.map(size => size - 1)
+  expect ledger.space.candidate(current.row) == sizes.map(size => size - 1)
   expect ledger.evaluations() == sizes.sum(size => size - 1)
 }
 
 test "a climb can't find what only helps in combination" (seed: u8) {
-  var ledger = digits(:highest, 100), rng = random.new(seed)
+  var ledger = empty_ledger([3, 3, 3, 3], :highest, 100), rng = random.new(seed)
   var current = Scored { row: [0, 0, 0, 0], score: 0 }
   climb(edit current, edit ledger, edit rng, c => if c.sum() == 8 { 9 } else { -c.sum() })
   expect current == Scored { row: [0, 0, 0, 0], score: 0 }
@@ -44,7 +39,8 @@ test "a group is copied whole, and kept unless the score gets worse" {
     (Goal.lowest, 4, true),
   )
 
-  var ledger = digits(goal, 100), current = Scored { row: [0, 0, 0, 0], score: 5 }
+  var ledger = empty_ledger([3, 3, 3, 3], goal, 100)
+  var current = Scored { row: [0, 0, 0, 0], score: 5 }
   copy_group(edit current, [1, 2, 1, 2], [0, 3], edit ledger, candidate => {
     expect candidate == [1, 0, 0, 2]
     found
@@ -56,7 +52,8 @@ test "a group is copied whole, and kept unless the score gets worse" {
 }
 
 test "a copy that there's no budget to score isn't kept" {
-  var ledger = digits(:highest, 0), current = Scored { row: [0, 0, 0, 0], score: 5 }
+  var ledger = empty_ledger([3, 3, 3, 3], :highest, 0)
+  var current = Scored { row: [0, 0, 0, 0], score: 5 }
   copy_group(edit current, [2, 2, 2, 2], [0], edit ledger, _ => 9)
   expect current == Scored { row: [0, 0, 0, 0], score: 5 }
 }
@@ -71,8 +68,7 @@ test "mixing copies the groups that the level learned, whatever their size" (siz
     level.add([even, odd].repeat(size), edit rng)
   }
 
-  space = Space<Int>.new(List.filled(2 * size, [0, 1].list()))
-  var ledger = Ledger<Int, Int>.new(space, goal, 100, none), asked = List<Row>()
+  var ledger = empty_ledger(List.filled(2 * size, 2), goal, 100), asked = List<Row>()
   var current = Scored { row: List.filled(2 * size, 0), score: 0 }
   has_improved = mix(edit current, level, edit ledger, edit rng, candidate => {
     asked.push(candidate)

@@ -1,10 +1,6 @@
 import random
 import ./goal { Goal }
-import ./space { Space }
-
-fn switches(width: Size, goal: Goal, budget: Int) -> Ledger<Int, Int> {
-  Ledger.new(Space<Int>.new(List.filled(width, [0, 1].list())), goal, budget, none)
-}
+import ./helpers { empty_ledger }
 
 test "a row joins the level above only if mixing made it better" {
   (goal, slope, is_promoted) = each(
@@ -19,7 +15,7 @@ test "a row joins the level above only if mixing made it better" {
   // It takes a group from each of two donors to make a new row, and a draw may miss one of them.
   var promoted = Set<Row>(), rng = random.new(1)
   for _ in 0..20 {
-    var ledger = switches(4, goal, 16), pyramid = Pyramid {}
+    var ledger = empty_ledger([2, 2, 2, 2], goal, 16), pyramid = Pyramid {}
     pyramid.admit(0, [1, 1, 0, 0], ledger.space.sizes, edit rng)
     pyramid.admit(0, [0, 0, 1, 1], ledger.space.sizes, edit rng)
     start = Scored { row: [0, 0, 0, 0], score: 0 }
@@ -44,13 +40,13 @@ type Height = Int where 2 <= it <= 12
 
 // Each level has something to give at one position, and no other level has.
 test "a row mixes with every level in turn, and rises to a new one at the top" (height: Height) {
-  space = Space<Int>.new(List.filled(height, List.filled_by(21, value => value)))
-  var ledger = Ledger<Int, Int>.new(space, :highest, 10_000, none)
+  sizes = List.filled(height, 21)
+  var ledger = empty_ledger(sizes, :highest, 10_000)
   var pyramid = Pyramid {}, rng = random.new(height)
   for level in 0..height {
     for value in 1..=20 {
       row = List.filled_by(height, position => if position == level { value } else { 0 })
-      pyramid.admit(level, row, space.sizes, edit rng)
+      pyramid.admit(level, row, sizes, edit rng)
     }
   }
 
@@ -60,5 +56,5 @@ test "a row mixes with every level in turn, and rises to a new one at the top" (
   expect pyramid.levels[height].members[0].all(value => value > 0)
 
   // What's reported is learned from the rows of every level.
-  expect Set.of(pyramid.members().map(row => rows.pack(row, space.sizes))) == pyramid.keys
+  expect Set.of(pyramid.members().map(row => rows.pack(row, sizes))) == pyramid.keys
 }
