@@ -1,14 +1,8 @@
 #!/bin/sh
 # An importer's `stet prove` proves part of this package again, for its own types and its own scoring
 # function. This checks that our claims don't get in the way of one that waits and starts a search.
-set -eu
-package=$PWD
-project=$(mktemp -d)
-trap 'rm -rf "$project"' EXIT
-cd "$project"
+. test/helpers/new_project.sh
 
-stet new . tool empty > /dev/null
-stet add "$package" local/linkage > /dev/null
 cat > src/main.stet <<'END'
 import local/linkage
 import random

@@ -1,11 +1,10 @@
 #!/bin/sh
 # A caller may pin most of a long row, by allowing one value at each of those positions. The search
 # then has little to do, and shouldn't take long over it.
-set -eu
-mkdir -p tmp/pinned
-trap 'rm -rf tmp/pinned' EXIT
-cat > tmp/pinned/main.stet <<'END'
-import linkage
+. test/helpers/new_project.sh
+
+cat > src/main.stet <<'END'
+import local/linkage
 import random
 
 fn traps(switches: [Int]) -> Int {
@@ -22,6 +21,6 @@ fn main() {
 }
 END
 
-stet build tmp/pinned/main.stet -o tmp/pinned/main
-timeout 40 tmp/pinned/main > tmp/pinned/out
-printf '16 4 all_scored\n40 10 budget_spent\n' | diff - tmp/pinned/out
+stet build src/main.stet -o search
+timeout 40 ./search > printed
+printf '16 4 all_scored\n40 10 budget_spent\n' | diff - printed

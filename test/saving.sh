@@ -1,13 +1,7 @@
 #!/bin/sh
 # A record is plain data. This saves one in a file, and carries its search on in another process.
-set -eu
-package=$PWD
-project=$(mktemp -d)
-trap 'rm -rf "$project"' EXIT
-cd "$project"
+. test/helpers/new_project.sh
 
-stet new . tool empty > /dev/null
-stet add "$package" local/linkage > /dev/null
 cat > src/main.stet <<'END'
 import bytes { Bytes }
 import io

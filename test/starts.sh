@@ -1,11 +1,10 @@
 #!/bin/sh
 # The first start's climb scores every candidate here, so the thousands after it should add no time.
 # It's a script because a test isn't optimized, and would take too long over so many values.
-set -eu
-mkdir -p tmp/starts
-trap 'rm -rf tmp/starts' EXIT
-cat > tmp/starts/main.stet <<'END'
-import linkage
+. test/helpers/new_project.sh
+
+cat > src/main.stet <<'END'
+import local/linkage
 import random
 
 fn main() {
@@ -21,6 +20,6 @@ fn main() {
 }
 END
 
-stet build tmp/starts/main.stet -o tmp/starts/main
-timeout 30 tmp/starts/main > tmp/starts/out
-printf '[99999] 99999 100000 all_scored\n[99999] -99999 100000 all_scored\n' | diff - tmp/starts/out
+stet build src/main.stet -o search
+timeout 30 ./search > printed
+printf '[99999] 99999 100000 all_scored\n[99999] -99999 100000 all_scored\n' | diff - printed
