@@ -98,6 +98,13 @@ pub fn Ledger.is_closed(self) -> Bool {
   @evaluations() >= @budget or @has_reached_target() or @patience.has_run_out()
 }
 
+// Looks a row's score up, which doesn't count as coming to it.
+pub fn Ledger.remembered(self, row: [Int]) -> Score? {
+  claim result == @recall(row)
+
+  @memory.scores.get(rows.pack(row, @space.sizes))
+}
+
 // Returns a row's score, from memory if it has been scored before. Returns none if it hasn't, and
 // the ledger is closed.
 pub fn Ledger.score_of<Value, Score, E>(

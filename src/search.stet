@@ -138,12 +138,8 @@ fn Pyramid.begin_with<Value: Owned + Equal + Copy, Score: Owned + Ordered + Copy
 
     if ledger.has_scored_all() { return }
 
-    // Asking again is free, since the score is remembered. It saves keeping a list of the scores,
-    // and gives none for a start that couldn't be afforded.
-    found = ledger.score_of(row, score) else return
-
-    // The next step's account is joined to this one.
-    prove ledger.accounts_for_calls_since(old ledger)
+    // The first start that couldn't be afforded has no score.
+    found = ledger.remembered(row) else return
     _ = @improve(Scored { row, score: found }, edit ledger, edit rng, score) else return
   }
 }
