@@ -175,7 +175,7 @@ pub spec fn Ledger.vouches_for(self, scored: Scored<Score>) -> Bool {
 }
 
 // Whether self was made with the same arguments as other.
-spec fn Ledger.has_settings_of(self, other: Ledger<Value, Score>) -> Bool {
+pub spec fn Ledger.has_settings_of(self, other: Ledger<Value, Score>) -> Bool {
   identical(@space, other.space)
     and @memory.goal == other.memory.goal
     and @budget == other.budget

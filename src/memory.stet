@@ -30,6 +30,13 @@ pub fn Memory.remember(edit self, take key: List<Int>, row: [Int], score: Score)
   is_best
 }
 
+// Whether self has each of other's scores, unchanged.
+pub spec fn Memory.has_scores_of(self, other: Memory<Score>) -> Bool {
+  every key: List<Int> {
+    if other.scores.has(key) { identical(@scores.get(key), other.scores.get(key)) }
+  }
+}
+
 // The scores, in the order that they came.
 pub spec fn Memory.history(self) -> [Score] { in_order(@scores) }
 

@@ -96,6 +96,7 @@ spec fn is_opened_for<Value: Owned + Equal + Copy, Score: Owned + Ordered + Copy
     and identical(ledger.target, request.target)
     and ledger.patience.limit == request.patience
     and ledger.space.is_made_from(request.allowed)
+    and ledger.holds_just(request.earlier, request.earlier.size)
     and ledger.stands_for(request.allowed, request.earlier)
     and ledger.memory.history().size <= request.earlier.size
     and ledger.evaluations() == 0
@@ -116,10 +117,13 @@ fn answer<Value: Owned + Equal + Copy, Score: Owned + Ordered + Copy, E>(
 
   // A record is written from the ledger, even after a failure.
   claim ledger.accounts_for_step(old ledger, fails) except [score]
-  claim if ledger.memory.best is some(best) { request.is_unbeaten(best.score) } except [score]
+  claim if ledger.memory.best is some(best) { request.is_unbeaten(best.score) } except [score] by {
+    no_earlier_result_beats_the_best(request, old ledger, ledger)
+  }
 
   starts = entries.rows_of(request.starts, ledger.space)
   findings = search.run(edit ledger, starts, edit rng, score)
+  proof no_earlier_result_beats_the_best(request, old ledger, ledger)
   best = ledger.memory.best else panic("a search scores at least one row")
   candidate = ledger.space.candidate(best.row)
 
@@ -153,4 +157,22 @@ fn ending_of<Value: Owned + Equal + Copy, Score: Owned + Ordered + Copy>(
   if ledger.has_reached_target() { return :target_reached }
   if ledger.has_scored_all() { return :all_scored }
   if ledger.patience.has_run_out() { :stalled } else { :budget_spent }
+}
+
+// The ledger still has the score of each earlier result that counts, and none of them is NaN.
+proof fn no_earlier_result_beats_the_best<Value: Owned + Equal + Copy, Score: Owned + Ordered + Copy>(
+  request: Request<Value, Score>,
+  opened: Ledger<Value, Score>,
+  ledger: Ledger<Value, Score>,
+) {
+  require is_opened_for(opened, request),
+    ledger.has_settings_of(opened),
+    ledger.memory.has_scores_of(opened.memory)
+  claim if ledger.memory.best is some(best) { request.is_unbeaten_by_earlier(best.score) }
+
+  prove every index, entry in request.earlier {
+    if entries.counts(request.allowed, request.earlier, index) {
+      ledger.recall(ledger.space.row_of(entry.candidate)) == entry.score
+    }
+  }
 }

@@ -31,6 +31,12 @@ pub fn Request.new(
   earlier: [Entry<Value, Score>] = [],
   starts: [List<Value>] = [],
 ) -> Request<Value, Score> {
+  // A public call builds its claims' request and its own with this, so a slip here would be in
+  // both.
+  claim result.goal == goal and result.budget == budget and result.patience == patience
+  claim identical(result.allowed, allowed) and identical(result.target, old target)
+  claim identical(result.earlier, earlier) and identical(result.starts, starts)
+
   Request { goal, allowed, budget, target, patience, earlier, starts }
 }
 
@@ -112,9 +118,13 @@ pub spec fn Request.is_genuine(self, candidate: [Value], score: Score) -> Bool {
 // No call did better, and nor did an earlier result.
 pub spec fn Request.is_unbeaten(self, score: Score) -> Bool {
   (every evaluate<Value, Score>(_) returned found { found != found or @is_no_better(found, score) })
-    and every index, entry in @earlier {
-      if entries.counts(@allowed, @earlier, index) { @is_no_better(entry.score, score) }
-    }
+    and @is_unbeaten_by_earlier(score)
+}
+
+pub spec fn Request.is_unbeaten_by_earlier(self, score: Score) -> Bool {
+  every index, entry in @earlier {
+    if entries.counts(@allowed, @earlier, index) { @is_no_better(entry.score, score) }
+  }
 }
 
 // It says that it reached the target just when it did, and any other ending is true too. If the

@@ -109,6 +109,24 @@ spec fn Pyramid.fits(self, sizes: [Int]) -> Bool {
   every level in @levels { level.fits(sizes) }
 }
 
+// Scores the starts in order, as far as the first that can't be afforded.
+fn score_starts<Value: Owned + Equal + Copy, Score: Owned + Ordered + Copy, E>(
+  starts: [Row],
+  edit ledger: Ledger<Value, Score>,
+  score: fn([Value]) -> Score fails E,
+) fails E | ScoreIsNan {
+  proved require every start in starts { rows.fits(start, ledger.space.sizes) }
+  claim before evaluate<Value, Score>(candidate) { (old ledger).may_ask(candidate) } except [score]
+  claim ledger.accounts_for_step(old ledger, fails) except [score]
+
+  for row in starts {
+    invariant ledger.accounts_for_calls_since(old ledger)
+
+    // A later start may be an earlier result, and coming to it would use up patience out of turn.
+    _ = ledger.score_of(row, score) else break
+  }
+}
+
 // Scores all the starts, and then climbs from each and mixes it, while there's a row left to score.
 // They may resemble each other, so their climbs aren't among the peaks, which have to be
 // independent to confirm a group.
@@ -126,13 +144,7 @@ fn Pyramid.begin_with<Value: Owned + Equal + Copy, Score: Owned + Ordered + Copy
   claim ledger.accounts_for_step(old ledger, fails) except [score]
   claim if succeeds { @fits(ledger.space.sizes) }
 
-  for row in starts {
-    invariant ledger.accounts_for_calls_since(old ledger)
-
-    // A later start may be an earlier result, and coming to it would use up patience out of turn.
-    _ = ledger.score_of(row, score) else break
-  }
-
+  score_starts(starts, edit ledger, score)
   for row in starts {
     invariant ledger.accounts_for_calls_since(old ledger) and @fits(ledger.space.sizes)
 

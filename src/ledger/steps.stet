@@ -66,11 +66,7 @@ spec fn Ledger.keeps_scores_since(self, start: Ledger<Value, Score>) -> Bool {
     and @steps_left() <= start.steps_left()
     and start.recorded.size <= @recorded.size
     and identical(@recorded[..start.recorded.size], start.recorded)
-    and (every key: List<Int> {
-      if start.memory.scores.has(key) {
-        identical(@memory.scores.get(key), start.memory.scores.get(key))
-      }
-    })
+    and @memory.has_scores_of(start.memory)
     and (every evaluate<Value, Score>(candidate) returned found {
       if found == found {
         @recall(@space.row_of(candidate)) == found
