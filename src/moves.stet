@@ -75,8 +75,8 @@ pub fn mix<Value: Owned + Equal + Copy, Score: Owned + Ordered + Copy, E>(
 
   before = current.score
   for done, group in level.groups {
-    invariant Level.donor.calls.size == done
-    invariant not ledger.prefers(before, current.score)
+    // Each group so far has had one turn, and none has made the row worse.
+    invariant Level.donor.calls.size == done and not ledger.prefers(before, current.score)
     invariant ledger.accounts_for_calls_since(old ledger) and ledger.vouches_for(current)
 
     if ledger.is_closed() { break }

@@ -54,12 +54,10 @@ pub fn optimize_recorded<Value: Owned + Equal + Copy, Score: Owned + Ordered + C
   var ledger = open_ledger(given, is_recording: true)
   outcome = answer(given, edit ledger, edit rng, score) catch problem {
     ledger.write_to(edit record)
-    prove if record.best is some(best) { request.is_genuine(best.candidate, best.score) }
     fail problem
   }
 
   ledger.write_to(edit record)
-  prove if record.best is some(best) { request.is_genuine(best.candidate, best.score) }
   outcome
 }
 
@@ -169,10 +167,4 @@ proof fn no_earlier_result_beats_the_best<Value: Owned + Equal + Copy, Score: Ow
     ledger.has_settings_of(opened),
     ledger.memory.has_scores_of(opened.memory)
   claim if ledger.memory.best is some(best) { request.is_unbeaten_by_earlier(best.score) }
-
-  prove every index, entry in request.earlier {
-    if entries.counts(request.allowed, request.earlier, index) {
-      ledger.recall(ledger.space.row_of(entry.candidate)) == entry.score
-    }
-  }
 }

@@ -39,6 +39,8 @@ pub fn run<Value: Owned + Equal + Copy, Score: Owned + Ordered + Copy, E>(
     // Every round spends some budget, or comes to an earlier result.
     decreases ledger.steps_left()
     invariant ledger.accounts_for_calls_since(old ledger)
+
+    // next_unmet never has to look below rank again.
     invariant ledger.has_scored_first(rank) and pyramid.fits(ledger.space.sizes)
 
     spec steps_left = ledger.steps_left()
