@@ -7,7 +7,12 @@ import ./rows { Row }
 type Column { holders: List<BitSet>, entropy: F64 }
 
 // Entropies here are in nats, and are totals over the sample, not averages for one row.
-pub type Sample { size: Size, columns: List<Column>, n_ln_n: List<F64> }
+pub type Sample {
+  size: Size,
+  pub readonly column_count: Size,
+  columns: List<Column>,
+  n_ln_n: List<F64>,
+}
 
 pub fn Sample.new(members: [Row], column_count: Size) -> Sample {
   size = members.size
@@ -17,7 +22,7 @@ pub fn Sample.new(members: [Row], column_count: Size) -> Sample {
     Column { holders, entropy: n_ln_n[size] - holders.sum(set => n_ln_n[set.count()]) }
   })
 
-  Sample { size, columns, n_ln_n }
+  Sample { size, column_count, columns, n_ln_n }
 }
 
 fn holders_in(members: [Row], column: Int) -> List<BitSet> {
@@ -29,11 +34,10 @@ fn holders_in(members: [Row], column: Int) -> List<BitSet> {
   by_choice.values()
 }
 
-pub fn Sample.column_count(self) -> Size { @columns.size }
-
 // Returns two columns' mutual information as a share of their joint entropy. It's 0 if they're
 // independent or one never varies, and exactly 1 if each one's choice gives away the other's.
-pub fn Sample.strength(self, one: Int, other: Int) -> F64 {
+// It's inline because a tree asks it of every pair.
+pub inline fn Sample.strength(self, one: Int, other: Int) -> F64 {
   left = @columns[one]
   right = @columns[other]
   if left.holders.size <= 1 or right.holders.size <= 1 { return 0.0 }

@@ -27,7 +27,7 @@ pub fn Findings.new(members: [Row], peaks: [Row], free: [Int], position_count: S
   // come to look like random rows as the search goes on. Its peaks repeat, and soon outnumber them.
   larger = if peaks.size > members.size { peak_sample } else { member_sample }
   positions = List.filled_by(position_count, position => position)
-  clusters = tree.build(positions, (one, other) => link(column_of[one], column_of[other], larger))
+  clusters = tree.build(positions, (one, other) => link(one, other, larger, column_of))
 
   is_suggested = shown_by(member_sample, clusters, column_of)
   is_confirmed = shown_by(peak_sample, clusters, column_of)
@@ -41,8 +41,10 @@ pub fn Findings.new(members: [Row], peaks: [Row], free: [Int], position_count: S
 }
 
 // A pinned position never varies, so it's linked to nothing.
-fn link(one: Int?, other: Int?, sample: Sample) -> F64 {
-  if one is some(left) and other is some(right) { sample.strength(left, right) } else { 0.0 }
+fn link(one: Int, other: Int, sample: Sample, column_of: [Int?]) -> F64 {
+  left = column_of[one] else return 0.0
+  right = column_of[other] else return 0.0
+  sample.strength(left, right)
 }
 
 // The groups are joins of a tree over all the positions, and no position is in two of them.
@@ -140,6 +142,6 @@ fn columns_of(cluster: Cluster, column_of: [Int?]) -> List<Int> {
 // there are, the more tries chance has had, so the more evidence it takes.
 fn is_beyond_chance(left: [Int], right: [Int], sample: Sample) -> Bool {
   total = left.sum(one => right.sum(other => sample.evidence(one, other)))
-  pairs = sample.column_count() * (sample.column_count() - 1) / 2
+  pairs = sample.column_count * (sample.column_count - 1) / 2
   total / F64(left.size * right.size) > (F64(pairs) * samples_per_false_alarm).ln()
 }

@@ -138,7 +138,13 @@ pub fn Ledger.score_of<Value, Score, E>(
   found
 }
 
-fn Ledger.add_call(edit self, take key: List<Int>, row: [Int], take entry: Entry<Value, Score>) {
+// This is inline because it runs for every call of the scoring function.
+inline fn Ledger.add_call(
+  edit self,
+  take key: List<Int>,
+  row: [Int],
+  take entry: Entry<Value, Score>,
+) {
   proved require @is_new(key, row) and entry.score == entry.score and @spent < @budget
 
   proof rows.all_keys_has_each_row(row, @space.sizes)
