@@ -2,7 +2,7 @@
 import linkage { Ending, Entry, Outcome, Record }
 import random
 import ./helpers/generated { entries_that_count, rugged, scattered, with_earlier_and_starts }
-import ./helpers/problems { entry, next_call, switches, traps }
+import ./helpers/problems { digits, entry, next_call, switches, traps }
 import ./helpers/setup { Direction, IntSetup, Way }
 
 test "a flat score stalls once the patience has run out, even on the last of the budget" (
@@ -214,6 +214,38 @@ test "an earlier result counts once, when the search comes to it, if it's listed
   outcome = setup.search(100, _ => 4).outcome
   expect outcome.ending == :stalled and outcome.evaluations == evaluations
   expect outcome.best == rows[1]
+}
+
+test "the order of the starts decides whether earlier results or calls use up the patience" {
+  (listed, starts, asked) = each<(List<Int>, List<Int>, List<Int>)>(
+    ([0, 1, 2], [1, 2, 3, 4], []),
+    ([0, 1, 2], [3, 4, 1, 2], [3, 4]),
+    ([0, 1, 2], [1, 3, 4], [3]),
+    ([1, 2, 0], [1, 2, 3, 4], [3, 4]),  // The best is last, so the others never count.
+  )
+
+  setup = IntSetup {
+    allowed: digits(1, 10),
+    direction: each(Direction.all),
+    patience: 2,
+    earlier: listed.map(value => entry([value], Int(value == 0))),
+    starts: starts.map(value => [value].list()),
+  }
+
+  search = setup.search(100, _ => 0, each(Way.from, Way.recorded))
+  expect search.asked == asked.map(value => [value].list()) and search.outcome.ending == :stalled
+  expect search.outcome.best == [0] and search.outcome.score == 1
+}
+
+test "however many earlier results there are, taking them in uses no patience" {
+  earlier = List.filled_by(each(51, 150_001), number => {
+    entry(List.filled_by(40, position => (number >> position) & 1), Int(number == 0))
+  })
+
+  setup = IntSetup { allowed: switches(40), direction: each(Direction.all), patience: 10, earlier }
+  outcome = setup.search(1_000, _ => 0, each(Way.from, Way.recorded)).outcome
+  expect outcome.ending == :stalled and outcome.evaluations == 10
+  expect outcome.best == earlier[0].candidate and outcome.score == 1
 }
 
 test "once a new score is the best, no earlier result counts" {
