@@ -37,6 +37,11 @@ fn Patience.start_again(edit self) {
   @pending = Set()
 }
 
+// Whether self differs from start only in which results are pending, so that none has been counted.
+pub spec fn Patience.is_unused_since(self, start: Patience) -> Bool {
+  identical(self, Patience { ..start, pending: @pending })
+}
+
 // The proofs get from this count to what a caller is promised in four steps, each with its own
 // word.
 //

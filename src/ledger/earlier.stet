@@ -1,7 +1,7 @@
 // How a ledger takes in earlier results, before the search begins.
 part of ledger
 
-// Takes in the first score of each earlier result that's still allowed.
+// Takes in the first score of each earlier result that's still allowed. That uses no patience.
 pub fn Ledger.inherit(edit self, earlier: [Entry<Value, Score>]) {
   proved require entries.are_well_formed(earlier, @space.values.size)
   proved require @memory.scores.size == 0
@@ -41,9 +41,12 @@ fn Ledger.add_earlier(edit self, take key: List<Int>, row: [Int], score: Score) 
   @unmet.add(key)
 }
 
-// Whether self differs from start only in what earlier results can change.
+// Whether self differs from start only in what earlier results can change. This names the fields
+// that may differ, and not those that mustn't, so that it can't overlook one.
 pub spec fn Ledger.has_only_inherited_since(self, start: Ledger<Value, Score>) -> Bool {
-  @has_settings_of(start) and @spent == start.spent and identical(@recorded, start.recorded)
+  identical(self, Ledger { ..start, memory: @memory, unmet: @unmet, patience: @patience })
+    and @memory.goal == start.memory.goal
+    and @patience.is_unused_since(start.patience)
 }
 
 // Whether self has the scores of those of the first few earlier results that count, and no others.
