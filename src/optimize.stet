@@ -84,7 +84,8 @@ fn open_ledger<Value: Owned + Equal + Copy, Score: Owned + Ordered + Copy>(
   ledger
 }
 
-// Whether the ledger has the request's limits, choices and earlier results, and has made no call.
+// Whether the ledger has the request's limits, choices and earlier results, and has made no call
+// and used no patience.
 spec fn is_opened_for<Value: Owned + Equal + Copy, Score: Owned + Ordered + Copy>(
   ledger: Ledger<Value, Score>,
   request: Request<Value, Score>,
@@ -98,6 +99,8 @@ spec fn is_opened_for<Value: Owned + Equal + Copy, Score: Owned + Ordered + Copy
     and ledger.stands_for(request.allowed, request.earlier)
     and ledger.memory.history().size <= request.earlier.size
     and ledger.evaluations() == 0
+    and ledger.patience.waited == 0
+    and not ledger.patience.has_run_out()
 }
 
 // Runs the search, and makes its outcome.
