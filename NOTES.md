@@ -19,7 +19,8 @@
      them. A tie is no better, and the very first score is better. A start's score counts like any
      other, and coming back to a candidate doesn't count it again.
    - My best earlier result is the score to beat. Each one listed after it counts when the search
-     first comes to it, and the others never do. Once a new score is the best, none of them counts.
+     first comes to it and no sooner, however many there are, and the others never do. Once a new
+     score is the best, none of them counts.
 7. **Failing.** The search fails only if my arguments are bad, or my scoring function fails or gives
    NaN.
 8. **Groups.** The tree has every position. Each group that I get back is one of its clusters, and
