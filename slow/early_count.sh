@@ -1,9 +1,10 @@
 #!/bin/sh
 # No test can give every number of earlier results, so only a proof can show that taking them in
 # never uses up any patience. This checks that ours does. In a copy of the package, it counts those
-# past a billion at once, and expects the proof to refuse that.
+# past a billion at once, and expects the proof to refuse that. A number of 2^32 or more wouldn't
+# do, since no Set holds that many, and so the edit would change nothing.
 #
-# Run it from the package's folder. It takes over a minute.
+# Run it from the package's folder. It takes about a minute the first time.
 set -eu
 copy=$(mktemp -d)
 trap 'rm -rf "$copy"' EXIT
@@ -18,7 +19,7 @@ fi
 
 cd "$copy"
 status=0
-stet prove Ledger.inherit || status=$?
+stet prove --thorough Ledger.inherit || status=$?
 
 # 3 means that the code compiles, and a claim isn't proved.
 if [ "$status" != 3 ]; then
